@@ -1,0 +1,109 @@
+// The rules of a vessel's wall, which is a list of layers from the inside out.
+import ./bars { Bar }
+import ./slips { Findings, Slip, findings, has_cracked, has_darkened, was_tested }
+
+// The worst comes first.
+pub type Trouble = cracked | darkens | untried
+
+// How some bar stands with `partner`. `found` is none if nobody has tested the two.
+pub data Reading { key partner: Bar, is_touching: Bool, found: Findings? }
+
+pub fn Reading.has(self, trouble: Trouble) -> Bool {
+  found = @found else return trouble == :untried
+  match trouble {
+    :cracked => found.cracked
+    :darkens => found.darkens and @is_touching
+    :untried => false
+  }
+}
+
+pub fn Reading.is_quiet(self) -> Bool { not (@has(:cracked) or @has(:darkens) or @has(:untried)) }
+
+pub fn Reading.moves_alike(self) -> Bool { @found?.moves_alike else false }
+
+// Whether the two would darken, if there weren't glass between them.
+pub fn Reading.is_kept_apart(self) -> Bool { (@found?.darkens else false) and not @is_touching }
+
+// Each bar that's in the wall, once, from the inside out.
+pub fn bars_in(layers: [Bar]) -> List<Bar> {
+  claim every bar: Bar { result.has(bar) == layers.has(bar) }
+
+  var bars = List<Bar>()
+  for bar in layers {
+    if not bars.has(bar) { bars.push(bar) }
+  }
+
+  bars
+}
+
+// How `bar` would stand with each other bar in the wall, if it were the next layer.
+pub fn readings(slips: [Slip], layers: [Bar], bar: Bar) -> List<Reading> {
+  bars_in(layers).filter(partner => partner != bar).map(partner => Reading {
+    partner,
+    is_touching: layers.last() == partner,
+    found: findings(slips, partner, bar),
+  })
+}
+
+// `inner` and `outer` are positions in the wall.
+pub data Warning { trouble: Trouble, inner: Int, outer: Int }
+
+// This is the brief's rule. Two layers of one bar are the same glass, and not a pair.
+pub spec fn is_due(slips: [Slip], layers: [Bar], warning: Warning) -> Bool {
+  Warning { trouble, inner, outer } = warning
+  if not 0 <= inner < outer < layers.size or layers[inner] == layers[outer] { return false }
+  match trouble {
+    :cracked => has_cracked(slips, layers[inner], layers[outer])
+    :darkens => has_darkened(slips, layers[inner], layers[outer]) and outer == inner + 1
+    :untried => not was_tested(slips, layers[inner], layers[outer])
+  }
+}
+
+// Every warning that's due and no other, with the worst first.
+pub fn warnings(slips: [Slip], layers: [Bar]) -> List<Warning> {
+  claim every warning: Warning { result.has(warning) == is_due(slips, layers, warning) }
+
+  var due = List<Warning>()
+  for outer in 0..layers.size {
+    invariant every warning: Warning {
+      due.has(warning) == (is_due(slips, layers, warning) and warning.outer < outer)
+    }
+
+    for inner in 0..outer {
+      invariant every warning: Warning {
+        due.has(warning)
+          == (is_due(slips, layers, warning) and (warning.outer, warning.inner) < (outer, inner))
+      }
+
+      due.append(warnings_between(slips, layers, inner, outer))
+    }
+  }
+
+  due.sorted_by(warning => Int(warning.trouble))
+}
+
+fn warnings_between(slips: [Slip], layers: [Bar], inner: Int, outer: Int) -> List<Warning> {
+  require 0 <= inner < outer < layers.size
+  claim every warning: Warning {
+    result.has(warning)
+      == (warning.inner == inner and warning.outer == outer and is_due(slips, layers, warning))
+  }
+
+  if layers[inner] == layers[outer] { return [] }
+  reading = Reading {
+    partner: layers[inner],
+    is_touching: outer - inner == 1,
+    found: findings(slips, layers[inner], layers[outer]),
+  }
+
+  Trouble.all
+    .filter(trouble => reading.has(trouble))
+    .map(trouble => Warning { trouble, inner, outer })
+}
+
+// The wall with a layer of clear just inside the layer at `outer`.
+pub fn with_clear_under(layers: [Bar], outer: Int) -> List<Bar> {
+  require 0 < outer < layers.size
+
+  layers[..outer] + [Bar.clear] + layers[outer..]
+}
