@@ -1,7 +1,8 @@
 // What the brief promises, proved of the functions that the page calls, for any slips and any wall.
 import ./bars { Bar }
-import ./slips { Slip, has_cracked, has_darkened, was_tested }
-import ./wall { Trouble, Warning, warnings, with_clear_under }
+import ./facets { Behavior, Candidate, filed_under }
+import ./slips { Slip, was_tested }
+import ./wall { Trouble, Warning, next_reading, readings, warnings, with_clear_under, with_layer }
 
 // A pair that nobody has tested is marked as untried and as nothing else, touching or not.
 pub proof fn untested_reads_as_untested(slips: [Slip], layers: [Bar], inner: Int, outer: Int) {
@@ -33,4 +34,71 @@ pub proof fn clear_lifts_only_darkening(
       .has(Warning { trouble, inner, outer: inner + 2 })
     == (trouble != :darkens
       and warnings(slips, layers).has(Warning { trouble, inner, outer: inner + 1 }))
+}
+
+// In the catalog too, an untested pair is filed under "Never tried" and nowhere else, and one such
+// layer is enough to keep a bar from being praised against the whole wall.
+pub proof fn facets_never_guess(
+  slips: [Slip],
+  layers: [Bar],
+  pinned: Bar,
+  bar: Bar,
+  behavior: Behavior,
+) {
+  require layers.has(pinned) and not layers.has(bar) and not was_tested(slips, pinned, bar)
+
+  spec candidate = Candidate(slips, layers, bar)
+  claim candidate.fits(:against(:layer(pinned), behavior)) == (behavior == :untried)
+  claim candidate.fits(:against(:whole_wall, :untried))
+  claim not candidate.fits(:against(:whole_wall, :quiet))
+  claim not candidate.fits(:against(:whole_wall, :moves_alike))
+}
+
+// The harm to avoid is a ruined vase that the catalog recommended. A bar is said to sit quietly
+// just when pinning it would bring no warning at all.
+pub proof fn a_quiet_bar_is_safe(slips: [Slip], layers: [Bar], bar: Bar) {
+  require not layers.is_empty() and not layers.has(bar)
+
+  spec due = warnings(slips, with_layer(layers, bar))
+  claim Candidate(slips, layers, bar).fits(:against(:whole_wall, :quiet))
+    == every warning in due { warning.outer != layers.size }
+
+  facets_foretell_the_warnings(slips, layers, bar, :cracked)
+  facets_foretell_the_warnings(slips, layers, bar, :darkens)
+  facets_foretell_the_warnings(slips, layers, bar, :untried)
+}
+
+// A bar is filed under a trouble just when pinning it would bring that warning.
+pub proof fn facets_foretell_the_warnings(
+  slips: [Slip],
+  layers: [Bar],
+  bar: Bar,
+  trouble: Trouble,
+) {
+  require not layers.has(bar)
+
+  spec due = warnings(slips, with_layer(layers, bar))
+  claim Candidate(slips, layers, bar).fits(:against(:whole_wall, filed_under(trouble)))
+    == warns_of(due, trouble, layers.size)
+
+  readings_foretell_the_warnings(slips, layers, bar, trouble)
+}
+
+// Whether a warning sets the layer at `outer` against any layer inside it.
+spec fn warns_of(due: [Warning], trouble: Trouble, outer: Size) -> Bool {
+  any inner in 0..outer { due.has(Warning { trouble, inner, outer }) }
+}
+
+proof fn readings_foretell_the_warnings(slips: [Slip], layers: [Bar], bar: Bar, trouble: Trouble) {
+  require not layers.has(bar)
+
+  spec due = warnings(slips, with_layer(layers, bar))
+  claim readings(slips, layers, bar).any(reading => reading.has(trouble))
+    == warns_of(due, trouble, layers.size)
+
+  prove every inner in 0..layers.size {
+    due.has(Warning { trouble, inner, outer: layers.size })
+      == (next_reading(slips, layers, layers[inner], bar).has(trouble)
+        and (trouble != :darkens or inner == layers.size - 1))
+  }
 }

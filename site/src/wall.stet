@@ -36,13 +36,23 @@ pub fn bars_in(layers: [Bar]) -> List<Bar> {
   bars
 }
 
-// How `bar` would stand with each other bar in the wall, if it were the next layer.
+// How `bar` would stand with `partner`, which is in the wall, if it were the next layer.
+pub fn next_reading(slips: [Slip], layers: [Bar], partner: Bar, bar: Bar) -> Reading {
+  Reading { partner, is_touching: layers.last() == partner, found: findings(slips, partner, bar) }
+}
+
+// The same for each other bar in the wall.
 pub fn readings(slips: [Slip], layers: [Bar], bar: Bar) -> List<Reading> {
-  bars_in(layers).filter(partner => partner != bar).map(partner => Reading {
-    partner,
-    is_touching: layers.last() == partner,
-    found: findings(slips, partner, bar),
-  })
+  claim every partner in layers {
+    partner == bar or result.has(next_reading(slips, layers, partner, bar))
+  }
+
+  claim every reading in result {
+    layers.has(reading.partner) and reading == next_reading(slips, layers, reading.partner, bar)
+  }
+
+  partners = bars_in(layers).filter(partner => partner != bar)
+  partners.map(partner => next_reading(slips, layers, partner, bar))
 }
 
 // `inner` and `outer` are positions in the wall.
@@ -107,3 +117,6 @@ pub fn with_clear_under(layers: [Bar], outer: Int) -> List<Bar> {
 
   layers[..outer] + [Bar.clear] + layers[outer..]
 }
+
+// The wall with `bar` on its outside.
+pub fn with_layer(layers: [Bar], bar: Bar) -> List<Bar> { layers + [bar] }

@@ -1,0 +1,135 @@
+// The facets: which bars each one fits, which are on offer, and what their counts are.
+import ./bars { Bar, Hue, Opacity, Reheating, Stiffness }
+import ./slips { Slip }
+import ./wall { Reading, Trouble, bars_in, readings }
+
+pub table Behavior | label: Str {
+  quiet            | "Sits quietly"
+  moves_alike      | "Moves alike"
+  darkens          | "Darkens where they touch"
+  cracked          | "Cracked in testing"
+  untried          | "Never tried"
+}
+
+pub table filed_under(trouble: Trouble) -> Behavior {
+  :cracked => :cracked
+  :darkens => :darkens
+  :untried => :untried
+}
+
+// What a bar's behavior is judged against.
+pub type Subject = whole_wall | layer(Bar)
+
+// A wall of a single color needs no second row of facets that repeats the first.
+pub fn subjects(layers: [Bar]) -> List<Subject> {
+  pinned = bars_in(layers)
+  match pinned.size {
+    0 => []
+    1 => [:whole_wall]
+    else => [Subject.whole_wall] + pinned.map(bar => Subject.layer(bar))
+  }
+}
+
+pub type Facet =
+  | hue(Hue)
+  | opacity(Opacity)
+  | stiffness(Stiffness)
+  | reheating(Reheating)
+  | against(Subject, Behavior)
+
+// Rivals answer the same question, so ticking one unticks the other. How a bar moves is a question
+// apart from what trouble it gives.
+fn Facet.is_rival_of(self, other: Facet) -> Bool {
+  match self {
+    :hue(_) => other is :hue(_)
+    :opacity(_) => other is :opacity(_)
+    :stiffness(_) => other is :stiffness(_)
+    :reheating(_) => other is :reheating(_)
+    :against(subject, behavior) => other is :against(other_subject, other_behavior)
+      and subject == other_subject
+      and (behavior == :moves_alike) == (other_behavior == :moves_alike)
+  }
+}
+
+// A bar as it would be if it were the wall's next layer.
+pub data Candidate { key bar: Bar, readings: List<Reading> }
+
+// The facets describe the other bars against the wall, so a bar that's in it has no readings.
+pub fn Candidate.new(slips: [Slip], layers: [Bar], bar: Bar) -> Candidate {
+  Candidate { bar, readings: if layers.has(bar) { [] } else { readings(slips, layers, bar) } }
+}
+
+fn Subject.covers(self, reading: Reading) -> Bool {
+  self == :whole_wall or self == :layer(reading.partner)
+}
+
+// Whether a reading is an example of this behavior.
+pub fn Behavior.is_in(self, reading: Reading) -> Bool {
+  match self {
+    :quiet => reading.is_quiet()
+    :moves_alike => reading.moves_alike()
+    :darkens => reading.has(:darkens)
+    :cracked => reading.has(:cracked)
+    :untried => reading.has(:untried)
+  }
+}
+
+// Trouble with one layer is trouble with the wall, but praise has to be earned from every layer.
+pub fn Candidate.behaves(self, subject: Subject, behavior: Behavior) -> Bool {
+  has_example = @readings.any(reading => subject.covers(reading) and behavior.is_in(reading))
+  if behavior is not (:quiet | :moves_alike) { return has_example }
+  has_example and @readings.all(reading => not subject.covers(reading) or behavior.is_in(reading))
+}
+
+pub fn Candidate.fits(self, facet: Facet) -> Bool {
+  match facet {
+    :hue(hue) => @bar.hue == hue
+    :opacity(opacity) => @bar.opacity == opacity
+    :stiffness(stiffness) => @bar.stiffness == stiffness
+    :reheating(reheating) => @bar.reheating == reheating
+    :against(subject, behavior) => @behaves(subject, behavior)
+  }
+}
+
+// The facets that are chosen, of which no two are rivals.
+pub type Ticks { pub readonly facets: List<Facet> }
+  claim every one in @facets {
+    every other in @facets { one == other or not one.is_rival_of(other) }
+  }
+
+pub fn Ticks.new() -> Ticks { Ticks { facets: [] } }
+
+pub fn Ticks.choosing(self, facet: Facet) -> Ticks {
+  Ticks { facets: @facets.filter(other => not other.is_rival_of(facet)) + [facet] }
+}
+
+pub fn Ticks.without(self, facet: Facet) -> Ticks {
+  Ticks { facets: @facets.filter(other => other != facet) }
+}
+
+// Drops the ticks whose boxes this wall doesn't offer, so that nothing filters out of sight.
+pub fn Ticks.fitted_to(self, layers: [Bar]) -> Ticks {
+  offered = subjects(layers)
+  Ticks {
+    facets: @facets.filter(facet => if facet is :against(subject, _) {
+      offered.has(subject)
+    } else {
+      true
+    }),
+  }
+}
+
+pub fn Ticks.matching(self, candidates: [Candidate]) -> List<Candidate> {
+  candidates.filter(candidate => @facets.all(facet => candidate.fits(facet)))
+}
+
+// The number that's written beside a facet.
+pub fn Ticks.count_for(self, candidates: [Candidate], facet: Facet) -> Int {
+  claim result == @choosing(facet).matching(candidates).size
+  claim if @facets.has(facet) { result == @matching(candidates).size }
+
+  candidates.count(
+    candidate => candidate.fits(facet)
+      and @facets.all(other => other.is_rival_of(facet) or candidate.fits(other))
+  )
+}
