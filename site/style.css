@@ -17,7 +17,7 @@
   --lift: 0 1px 2px #4a3a1c24, 0 3px 10px #4a3a1c12;
 }
 
-body { background: var(--bench); color: var(--ink) }
+body, .studio { background: var(--bench); color: var(--ink) }
 
 /* The small capitals of a printed form. */
 .typed {
@@ -25,4 +25,37 @@ body { background: var(--bench); color: var(--ink) }
   letter-spacing: 0.07em;
   text-transform: uppercase;
   color: var(--pencil);
+}
+
+/* A printed box, with a tick in pen that runs over its edge. */
+.tick-box {
+  appearance: none;
+  position: relative;
+  display: inline-block;
+  flex: none;
+  width: 0.9rem;
+  height: 0.9rem;
+  margin: 0;
+  border: 1.5px solid var(--pencil);
+  border-radius: 1px;
+  background: var(--paper);
+}
+
+.tick-box:is(:checked, .is-ticked)::before {
+  content: "";
+  position: absolute;
+  inset: -0.45rem -0.45rem -0.05rem -0.05rem;
+  background: var(--pen);
+  clip-path: polygon(0 58%, 11% 50%, 31% 73%, 58% 33%, 95% 0, 100% 5%, 64% 46%, 33% 100%);
+}
+
+/* The cut end of a bar. */
+.dot {
+  display: inline-block;
+  flex: none;
+  width: 0.85rem;
+  height: 0.85rem;
+  border-radius: 50%;
+  background-image: radial-gradient(circle at 32% 28%, #fff9, #fff0 45%);
+  box-shadow: inset 0 0 0 1px #0003;
 }

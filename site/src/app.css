@@ -19,4 +19,11 @@ hgroup p { margin: 0; font: italic 1rem var(--font-heading); color: #d5cbb8 }
   background-image: linear-gradient(90deg, #0002, #fff6 30%, #fff0 55%, #0004);
 }
 
-main { padding: 1.25rem }
+main {
+  display: grid;
+  grid-template-columns: 13.5rem minmax(0, 1fr);
+  align-items: start;
+}
+
+.rail { position: sticky; top: 0; max-height: 100dvh; padding: 1.1rem 1.25rem; overflow-y: auto }
+.shelf { padding: 1rem 1.25rem 2rem 0; outline: none }

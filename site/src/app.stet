@@ -1,12 +1,16 @@
 import ./bars { Bar }
 import ./catalog { Catalog }
+import ./facet_boxes { TraitFacets }
 import ./swatch { SwatchGradients }
 
 view Page() {
   <div class="studio light">
     <SwatchGradients/>
     <Masthead/>
-    <main><Catalog/></main>
+    <main>
+      <aside class="rail" aria-label="Traits"><TraitFacets/></aside>
+      <section class="shelf" aria-label="Catalog" tabindex="-1"><Catalog/></section>
+    </main>
   </div>
 }
 

@@ -1,3 +1,10 @@
+.toolbar { display: flex; align-items: center; gap: 0.9rem; margin-bottom: 0.7rem }
+.toolbar input { width: 12rem; min-width: 0; margin-inline-start: auto; background-color: var(--paper) }
+.toolbar button { flex: none }
+h2 { margin: 0; font: 600 1.3rem var(--font-heading); white-space: nowrap }
+.no-bars { padding: 3rem 1rem; font: italic 1.15rem var(--font-heading); text-align: center }
+.key { max-width: 40rem; margin-top: 1.25rem; font-size: 0.8rem; color: var(--pencil) }
+
 .cards {
   display: grid;
   grid-template-columns: repeat(auto-fill, minmax(10.25rem, 1fr));

@@ -1,11 +1,39 @@
 // The cards of the bars.
 import ./bars { Bar }
+import ./browsing
 import ./swatch { Swatch }
 
 pub view Catalog() {
+  <header class="toolbar">
+    <h2 aria-live="polite">
+      if browsing.is_narrowed {
+        "{browsing.shown.size} of {Bar.all.size} bars"
+      } else {
+        "All {Bar.all.size} bars"
+      }
+    </h2>
+    if browsing.is_narrowed {
+      <button class="link" on.click={browsing.show_all()}>"Show all"</button>
+    }
+    <input
+      type="search"
+      aria-label="Find a bar by name"
+      placeholder="Find by name"
+      value={browsing.search}
+      on.input={browsing.search_for(value)}
+    />
+  </header>
+  if browsing.shown.is_empty() {
+    <p class="no-bars">"No bar on the shelf is all of that. Untick a box, or show them all."</p>
+  }
   <ul class="cards">
-    for bar in Bar.all { <Card bar={bar}/> }
+    for candidate in browsing.shown { <Card bar={candidate.bar}/> }
   </ul>
+  <p class="key">
+    "Each bar is drawn with one end hot. The lines show through transparent glass, "
+    "soft glass droops, and the tip has the color that it turns on reheating. "
+    "The bars and their history are invented."
+  </p>
 }
 
 view Card(bar: Bar) {
