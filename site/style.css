@@ -59,3 +59,9 @@ body, .studio { background: var(--bench); color: var(--ink) }
   background-image: radial-gradient(circle at 32% 28%, #fff9, #fff0 45%);
   box-shadow: inset 0 0 0 1px #0003;
 }
+
+.tone-quiet { --tone: #22623a; --wash: #e2f0df }
+.tone-moves_alike { --tone: #1f5580; --wash: #e1edf5 }
+.tone-darkens { --tone: #6d4108; --wash: #f8e7c4 }
+.tone-cracked { --tone: #a81f1a; --wash: #fbe2dc }
+.tone-untried { --tone: #57535f; --wash: #edebec }

@@ -21,9 +21,24 @@ hgroup p { margin: 0; font: italic 1rem var(--font-heading); color: #d5cbb8 }
 
 main {
   display: grid;
-  grid-template-columns: 13.5rem minmax(0, 1fr);
+  grid-template-columns: 13.5rem minmax(0, 1fr) clamp(21rem, 27vw, 28rem);
   align-items: start;
 }
 
 .rail { position: sticky; top: 0; max-height: 100dvh; padding: 1.1rem 1.25rem; overflow-y: auto }
 .shelf { padding: 1rem 1.25rem 2rem 0; outline: none }
+
+.wall {
+  position: sticky;
+  top: 0;
+  display: grid;
+  grid-template-columns: minmax(0, 1fr);
+  grid-auto-rows: max-content;
+  gap: 0.7rem;
+  height: 100dvh;
+  padding: 1rem 1.25rem;
+  overflow-y: auto;
+  outline: none;
+  background: var(--paper);
+  box-shadow: var(--lift);
+}

@@ -2,6 +2,7 @@ import ./bars { Bar }
 import ./catalog { Catalog }
 import ./facet_boxes { TraitFacets }
 import ./swatch { SwatchGradients }
+import ./wall_panel { WallPanel }
 
 view Page() {
   <div class="studio light">
@@ -10,6 +11,7 @@ view Page() {
     <main>
       <aside class="rail" aria-label="Traits"><TraitFacets/></aside>
       <section class="shelf" aria-label="Catalog" tabindex="-1"><Catalog/></section>
+      <aside class="wall" id="wall" aria-label="The wall" tabindex="-1"><WallPanel/></aside>
     </main>
   </div>
 }

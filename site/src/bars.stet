@@ -1,4 +1,5 @@
 // The studio's stock: sixty invented bars, the last of which is clear.
+import json { Json }
 
 pub table Hue | label: Str | color: Literal {
   red         | "Red"      | "#c42b2b"
@@ -98,6 +99,8 @@ pub table Bar | title: Str | hue: Hue | opacity: Opacity | stiffness: Stiffness
   lampblack     | "Lampblack"     | :neutral | :opaque      | :runny  | :steady  | "#1e1c20" | none
   clear         | "Clear"         | :neutral | :transparent | :medium | :steady  | "#d9edf0" | none
 }
+
+pub Bar is Json
 
 // A swatch shows a second color for just those bars that are said to change.
 claim every bar: Bar { (bar.reheated is none) == (bar.reheating == :steady) }

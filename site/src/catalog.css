@@ -27,3 +27,6 @@ h2 { margin: 0; font: 600 1.3rem var(--font-heading); white-space: nowrap }
 .stock { position: absolute; top: 0.4rem; right: 0.55rem; font-weight: 400 }
 h3 { margin: -0.8rem 0 0; font: 600 1.1rem/1.25 var(--font-heading) }
 .traits { margin: 0.1rem 0 0.5rem; font-size: 0.75rem; line-height: 1.35; color: var(--pencil) }
+.is-pinned { outline: 2px solid var(--ink); outline-offset: -1px }
+.pin { position: relative; margin-top: auto; border-color: var(--rule); background: none; box-shadow: none }
+.pin:hover:enabled { background: var(--ink); color: var(--paper) }

@@ -1,6 +1,8 @@
 // The cards of the bars.
+import icons { Icon }
 import ./bars { Bar }
 import ./browsing
+import ./piece
 import ./swatch { Swatch }
 
 pub view Catalog() {
@@ -37,7 +39,7 @@ pub view Catalog() {
 }
 
 view Card(bar: Bar) {
-  <li class="bar-card">
+  <li class="bar-card" class.is-pinned={piece.layers.has(bar)}>
     <span class="typed stock">{bar.stock_number()}</span>
     <Swatch bar={bar}/>
     <h3>{bar.title}</h3>
@@ -45,5 +47,14 @@ view Card(bar: Bar) {
       "{bar.opacity.label} · {bar.stiffness.label}"
       if bar.reheating != :steady { " · {bar.reheating.label}" }
     </p>
+    <button
+      class="small pin"
+      aria-label="Pin {bar.title}"
+      disabled={not piece.can_pin(bar)}
+      on.click={piece.pin(bar)}
+    >
+      <Icon name={icons.pin}/>
+      if piece.can_pin(bar) { "Pin as layer {piece.layers.size + 1}" } else { "Pinned outermost" }
+    </button>
   </li>
 }

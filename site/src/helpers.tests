@@ -1,4 +1,4 @@
-import test_tabs { BrowserTab, css }
+import test_tabs { BrowserTab, css, open_tab }
 
 pub fn bars_shown(tab: BrowserTab) -> List<Text> { tab.texts(css(".bar-card h3")) }
 
@@ -6,3 +6,13 @@ pub fn count_beside(tab: BrowserTab, facet: Str) -> Int {
   counts = tab.texts(css("[aria-label=\"{facet}\"] ~ .count"))
   counts[0].to_int() else panic("a count is a number")
 }
+
+pub fn open_with(layers: [Str]) -> BrowserTab {
+  tab = open_tab("/")
+  for title in layers { tab.click("Pin {title}") }
+  tab
+}
+
+pub fn layers_shown(tab: BrowserTab) -> List<Text> { tab.texts(css(".layer-name")) }
+
+pub fn notices(tab: BrowserTab) -> List<Text> { tab.texts(css(".notice strong")) }

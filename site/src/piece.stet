@@ -1,0 +1,52 @@
+// The wall of the piece that she's planning. It's kept in the browser, and changes can be undone.
+import json { Json }
+import storage
+import extra/undo
+import ./bars { Bar }
+import ./shoebox { studio_slips }
+import ./wall
+
+data SavedWall { layers: List<Bar> = [] }
+SavedWall is Json
+
+var history = undo.History<List<Bar>>.new()
+live saved = storage.slot("wall", SavedWall {}, on.outside_change: @history.clear())
+
+pub live layers = @saved.value.layers
+pub live warnings = wall.warnings(studio_slips, @layers)
+pub live can_undo = @history.can_undo()
+
+// A bar on top of itself would be the same layer, only thicker.
+pub fn can_pin(bar: Bar) -> Bool { @layers.last() != bar }
+
+pub fn pin(bar: Bar) {
+  if can_pin(bar) { change_to(wall.with_layer(@layers, bar)) }
+}
+
+pub fn unpin(position: Int) {
+  var rest = copy @layers
+  _ = rest.remove(position)
+  change_to(rest)
+}
+
+pub fn move_layer(from: Int, to: Int) {
+  var moved = copy @layers
+  bar = moved.remove(from)
+  moved.insert(to, bar)
+  change_to(moved)
+}
+
+pub fn put_clear_under(outer: Int) { change_to(wall.with_clear_under(@layers, outer)) }
+
+pub fn start_over() { change_to([]) }
+
+pub fn undo_change() {
+  var earlier = copy @layers
+  if @history.undo(edit earlier) { @saved.set(SavedWall { layers: earlier }) }
+}
+
+fn change_to(take next: List<Bar>) {
+  if next == @layers { return }
+  @history.record(@layers)
+  @saved.set(SavedWall { layers: next })
+}

@@ -1,0 +1,115 @@
+// The wall's layers, and the warnings about them.
+import icons { Icon }
+import extra/sortable { Sortable }
+import ./bars { Bar }
+import ./facets { filed_under }
+import ./marks { BehaviorIcon, Dot }
+import ./piece
+import ./wall { Trouble, Warning, bars_in }
+
+pub view WallPanel() {
+  <header>
+    <h2>"The wall"</h2>
+    <button class="ghost small" disabled={not piece.can_undo} on.click={piece.undo_change()}>
+      <Icon name={icons.undo_2}/>"Undo"
+    </button>
+    <button class="ghost small" disabled={piece.layers.is_empty()} on.click={piece.start_over()}>
+      "Start over"
+    </button>
+  </header>
+  if piece.layers.is_empty() {
+    <p class="invitation">
+      "Nothing on the pipe yet. Pin any bar as the first layer, and the wall grows outward from it."
+    </p>
+    <button class="primary" on.click={piece.pin(:canary)}>
+      <Dot bar={:canary}/>"Start with Canary yellow"
+    </button>
+  } else {
+    <Layers/>
+    <button class="small" disabled={not piece.can_pin(:clear)} on.click={piece.pin(:clear)}>
+      <Icon name={icons.plus}/>"Add a layer of clear"
+    </button>
+  }
+  <div aria-live="polite"><Warnings/></div>
+}
+
+// `repeat` counts the layers of the same bar that are inside this one, which tells them apart.
+data LayerRow { bar: Bar, position: Int, repeat: Int }
+
+view Layers() {
+  live rows = List.filled_by(piece.layers.size, position => {
+    bar = piece.layers[position]
+    LayerRow { bar, position, repeat: piece.layers[..position].count(inner => inner == bar) }
+  })
+
+  <Sortable
+    class="layers"
+    items={@rows}
+    id={it => "{it.bar.name}-{it.repeat}"}
+    name={it => it.bar.title}
+    label="Layers, from the inside out"
+    on.move={piece.move_layer(value.from.index, value.to.index)}
+  >
+    view row(layer) {
+      <span class="layer">
+        <span class="typed">"{layer.position + 1}"</span>
+        <Dot bar={layer.bar}/>
+        <span class="layer-name">{layer.bar.title}</span>
+        <button
+          class="ghost icon small"
+          aria-label="Remove layer {layer.position + 1}, {layer.bar.title}"
+          on.click={piece.unpin(layer.position)}
+        >
+          <Icon name={icons.x}/>
+        </button>
+      </span>
+    }
+  </Sortable>
+}
+
+view Warnings() {
+  <ul class="notices">
+    for warning in piece.warnings key warning { <WarningNote warning={warning}/> }
+    if piece.warnings.is_empty() and bars_in(piece.layers).size > 1 {
+      <li class="notice tone-quiet">
+        <BehaviorIcon behavior={:quiet}/>
+        <div>
+          <strong>"This wall sits quietly."</strong>
+          <small>"Every pair has been tested. None cracked, and none that touch darkened."</small>
+        </div>
+      </li>
+    }
+  </ul>
+}
+
+table complaint(trouble: Trouble) -> Str {
+  :cracked => "cracked in testing"
+  :darkens => "darken where they touch"
+  :untried => "have never been tried together"
+}
+
+view WarningNote(warning: Warning) {
+  inner = piece.layers.get(warning.inner) else return
+  outer = piece.layers.get(warning.outer) else return
+  place = "{warning.inner + 1} and {warning.outer + 1}"
+
+  <li class="notice tone-{warning.trouble.name}">
+    <BehaviorIcon behavior={filed_under(warning.trouble)}/>
+    <div>
+      <strong>"{inner.title} and {outer.title} {complaint(warning.trouble)}."</strong>
+      <small>
+        "Layers {place}."
+        if warning.trouble == :cracked { " Clear between them won’t help." }
+      </small>
+      if warning.trouble == :darkens and inner != :clear and outer != :clear {
+        <button
+          class="small"
+          aria-label="Put clear between layers {place}"
+          on.click={piece.put_clear_under(warning.outer)}
+        >
+          "Put clear between"
+        </button>
+      }
+    </div>
+  </li>
+}

@@ -1,0 +1,76 @@
+import test_tabs { css, open_tab, wait }
+import ./helpers { layers_shown, notices, open_with }
+
+with test_tabs
+
+test "clear lifts a darkening, which comes back when the clear is taken out" {
+  tab = open_with(["Canary", "Kingfisher"])
+  expect notices(tab) == ["Canary and Kingfisher darken where they touch."]
+  tab.click("Put clear between layers 1 and 2")
+  expect layers_shown(tab) == ["Canary", "Clear", "Kingfisher"]
+  expect notices(tab) == ["This wall sits quietly."]
+  tab.click("Remove layer 2, Clear")
+  expect notices(tab) == ["Canary and Kingfisher darken where they touch."]
+}
+
+test "a crack is warned of through clear" {
+  tab = open_with(["Canary"])
+  expect notices(tab).is_empty()
+  tab.click("Add a layer of clear")
+  tab.click("Pin Delft")
+  expect notices(tab) == ["Canary and Delft cracked in testing."]
+  expect tab.texts(css(".notice small")) == ["Layers 1 and 3. Clear between them won’t help."]
+}
+
+test "an untested pair isn't called quiet, though each bar is quiet on the clear between them" {
+  tab = open_with(["Canary", "Clear", "Moonlight"])
+  expect notices(tab) == ["Canary and Moonlight have never been tried together."]
+}
+
+test "moving a layer changes what touches" {
+  tab = open_with(["Canary", "Kingfisher", "Clear"])
+  tab.press_in(css(".layers li:last-child button:not(.layer *)"), "space")
+  tab.press("up")
+  tab.press("space")
+  expect layers_shown(tab) == ["Canary", "Clear", "Kingfisher"]
+  expect notices(tab) == ["This wall sits quietly."]
+}
+
+test "a bar can be pinned again, but not on top of itself" {
+  tab = open_with(["Canary"])
+  expect tab.is_disabled("Pin Canary")
+  tab.click("Pin Lapis")
+  tab.click("Pin Canary")
+  tab.click("Remove layer 1, Canary")
+  expect layers_shown(tab) == ["Lapis", "Canary"]
+}
+
+test "starting over can be undone, and so can each step before it" {
+  tab = open_tab("/")
+  tab.click("Start with Canary yellow")
+  tab.click("Pin Lapis")
+  tab.click("Start over")
+  expect layers_shown(tab).is_empty()
+  tab.click("Undo")
+  expect layers_shown(tab) == ["Canary", "Lapis"]
+  tab.click("Undo")
+  tab.click("Undo")
+  expect layers_shown(tab).is_empty() and tab.is_disabled("Undo")
+}
+
+test "the wall outlasts a reload, and Undo can't erase another tab's work" {
+  tab = open_with(["Canary"])
+  open_tab("/").click("Pin Lapis")
+  wait(1s)
+  expect tab.is_disabled("Undo")
+  tab.reload()
+  expect layers_shown(tab) == ["Canary", "Lapis"]
+}
+
+test "a saved wall that can't be read leaves an empty one that works" {
+  tab = open_tab("/")
+  tab.store(:local, "wall", `{"layers":["unobtainium"]}`)
+  tab.reload()
+  tab.click("Pin Lapis")
+  expect layers_shown(tab) == ["Lapis"]
+}
