@@ -41,7 +41,9 @@ body, .studio { background: var(--bench); color: var(--ink) }
   background: var(--paper);
 }
 
-.tick-box:is(:checked, .is-ticked)::before {
+.tick-box::before { content: none }
+
+.tick-box:is(:checked, .is-ticked)::after {
   content: "";
   position: absolute;
   inset: -0.45rem -0.45rem -0.05rem -0.05rem;

@@ -2,13 +2,22 @@
 import text_search
 import ./bars { Bar }
 import ./facets { Candidate, Facet, Ticks }
+import ./piece
 import ./shoebox { studio_slips }
 
 pub var search = ""
-pub var ticks = Ticks()
+var chosen = Ticks()
+pub live ticks = @chosen.fitted_to(piece.layers)
+
+// A tick that went with its layer shouldn't surprise her by coming back.
+task forget_dropped_ticks {
+  restart on piece.layers
+
+  @chosen = @ticks
+}
 
 // The list and the counts both start from `named`, so the counts allow for the search.
-live candidates = Bar.all.map(bar => Candidate(studio_slips, [], bar))
+live candidates = Bar.all.map(bar => Candidate(studio_slips, piece.layers, bar))
 live named = @candidates.filter(it => text_search.contains(it.bar.title, @search.trim()))
 pub live shown = @ticks.matching(@named)
 pub live is_narrowed = not @ticks.facets.is_empty() or not @search.is_empty()
@@ -16,12 +25,12 @@ pub live is_narrowed = not @ticks.facets.is_empty() or not @search.is_empty()
 pub fn count_for(facet: Facet) -> Int { @ticks.count_for(@named, facet) }
 
 pub fn tick(facet: Facet, is_ticked: Bool) {
-  @ticks = if is_ticked { @ticks.choosing(facet) } else { @ticks.without(facet) }
+  @chosen = if is_ticked { @ticks.choosing(facet) } else { @ticks.without(facet) }
 }
 
 pub fn search_for(text: Str) { @search = text }
 
 pub fn show_all() {
   @search = ""
-  @ticks = Ticks()
+  @chosen = Ticks()
 }

@@ -28,5 +28,9 @@ h2 { margin: 0; font: 600 1.3rem var(--font-heading); white-space: nowrap }
 h3 { margin: -0.8rem 0 0; font: 600 1.1rem/1.25 var(--font-heading) }
 .traits { margin: 0.1rem 0 0.5rem; font-size: 0.75rem; line-height: 1.35; color: var(--pencil) }
 .is-pinned { outline: 2px solid var(--ink); outline-offset: -1px }
-.pin { position: relative; margin-top: auto; border-color: var(--rule); background: none; box-shadow: none }
+.pin { position: relative; margin-top: auto; border: 1px solid var(--rule); background: none; box-shadow: none }
 .pin:hover:enabled { background: var(--ink); color: var(--paper) }
+.in-wall { margin: 0 0 0.55rem; color: var(--ink) }
+
+/* This keeps a focused button clear of the facets that stick to the top. */
+.bar-card button { scroll-margin-block: 42dvh 4rem }

@@ -2,6 +2,9 @@
 import icons { Icon }
 import ./bars { Bar }
 import ./browsing
+import ./behavior_facets { BehaviorFacets }
+import ./facets { Candidate }
+import ./tags { Tags }
 import ./piece
 import ./swatch { Swatch }
 
@@ -25,11 +28,12 @@ pub view Catalog() {
       on.input={browsing.search_for(value)}
     />
   </header>
+  <BehaviorFacets/>
   if browsing.shown.is_empty() {
     <p class="no-bars">"No bar on the shelf is all of that. Untick a box, or show them all."</p>
   }
   <ul class="cards">
-    for candidate in browsing.shown { <Card bar={candidate.bar}/> }
+    for candidate in browsing.shown { <Card candidate={candidate}/> }
   </ul>
   <p class="key">
     "Each bar is drawn with one end hot. The lines show through transparent glass, "
@@ -38,7 +42,9 @@ pub view Catalog() {
   </p>
 }
 
-view Card(bar: Bar) {
+view Card(candidate: Candidate) {
+  bar = candidate.bar
+
   <li class="bar-card" class.is-pinned={piece.layers.has(bar)}>
     <span class="typed stock">{bar.stock_number()}</span>
     <Swatch bar={bar}/>
@@ -47,6 +53,8 @@ view Card(bar: Bar) {
       "{bar.opacity.label} · {bar.stiffness.label}"
       if bar.reheating != :steady { " · {bar.reheating.label}" }
     </p>
+    if piece.layers.has(bar) { <p class="typed in-wall">"In the wall"</p> }
+    <Tags candidate={candidate}/>
     <button
       class="small pin"
       aria-label="Pin {bar.title}"

@@ -23,6 +23,7 @@ legend { width: 100%; margin: 0 0 0.2rem; padding: 0 0 0.15rem; border-bottom: 1
 .facet:hover { background: #27418f12 }
 .facet:has(:checked) { background: #27418f1f; color: var(--pen); font-weight: 600 }
 .facet.is-zero:not(:has(:checked)) { opacity: 0.5 }
+.wording { display: contents }
 .count { margin-inline-start: auto; font: 0.8rem var(--font-typed) }
 
 @media (pointer: coarse) {

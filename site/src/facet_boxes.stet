@@ -38,7 +38,7 @@ view Question(title: Str, children: view()) {
   </fieldset>
 }
 
-view FacetBox(facet: Facet, name: Str, children: view()) {
+pub view FacetBox(facet: Facet, name: Str, children: view()) {
   live count = browsing.count_for(facet)
 
   <label class="facet" class.is-zero={@count == 0}>
@@ -50,7 +50,7 @@ view FacetBox(facet: Facet, name: Str, children: view()) {
       checked={browsing.ticks.facets.has(facet)}
       on.change={browsing.tick(facet, checked)}
     />
-    children()
+    <span class="wording">children()</span>
     <span class="count" id="count-{name}">"{@count}"</span>
   </label>
 }

@@ -1,0 +1,78 @@
+import test_tabs { BrowserTab, css }
+import ./helpers { bars_shown, count_beside, open_with }
+
+with test_tabs
+
+fn tags_on(tab: BrowserTab, title: Str) -> List<Text> {
+  tab.texts(css(".bar-card:has([aria-label=\"Pin {title}\"]) .tags li"))
+}
+
+test "she pins her yellow, and hunts for a blue that will sit quietly on it" {
+  tab = open_with([])
+  expect tab.count(css(".cell")) == 0
+  tab.click("Pin Canary")
+  tab.click("Blue")
+  expect tab.texts(css(".heading")) == [
+    "Sits quietly",
+    "Moves alike",
+    "Darkens where they touch",
+    "Cracked in testing",
+    "Never tried",
+  ]
+  expect tab.texts(css(".cell .count")) == ["3", "6", "2", "2", "2"]
+  tab.click("Canary: Sits quietly")
+  expect bars_shown(tab) == ["Harbor Cobalt", "Forget-Me-Not", "Lapis"]
+
+  tab.click("Add a layer of clear")
+  expect tab.is_checked("The whole wall: Sits quietly")
+  expect bars_shown(tab) == ["Harbor Cobalt", "Kingfisher", "Forget-Me-Not", "Lapis", "Glacier"]
+  expect count_beside(tab, "Canary: Darkens where they touch") == 0
+  expect count_beside(tab, "The whole wall: Cracked in testing") == 2
+}
+
+test "each card says how it would behave, and with which layer" {
+  tab = open_with(["Canary"])
+  expect tags_on(tab, "Lapis") == ["Sits quietly", "Moves alike"]
+  expect tags_on(tab, "Kingfisher") == ["Darkens on Canary", "Moves alike"]
+  expect tags_on(tab, "Canary").is_empty()
+  tab.click("Pin Clear")
+  expect tags_on(tab, "Kingfisher") == ["Sits quietly", "Moves alike", "Kept apart from Canary"]
+  expect tags_on(tab, "Midnight Ink") == ["Cracked with Canary"]
+  expect tags_on(tab, "Moonlight") == ["Never tried with Canary"]
+  expect tags_on(tab, "Thunderhead") == ["Never tried with Canary, Clear"]
+}
+
+test "every count on the page is the number of cards that ticking its box leaves" {
+  set_time_limit(120s)
+  tab = open_with(["Canary", "Lagoon"])
+  already = ["Transparent", "Canary: Moves alike"]
+  boxes = box_names(tab)
+  expect boxes.size == tab.count(css(".facet"))
+  for name in boxes {
+    for other in already { tab.click(other) }
+    promised = count_beside(tab, name)
+    if not tab.is_checked(name) { tab.click(name) }
+    expect (name, tab.count(css(".bar-card"))) == (name, promised)
+    tab.click("Show all")
+  }
+}
+
+fn box_names(tab: BrowserTab) -> List<Text> {
+  var names = tab.texts(css(".trait-facets .wording"))
+  for subject in ["The whole wall", "Canary", "Lagoon"] {
+    for heading in tab.texts(css(".heading")) { names.push("{subject}: {heading}") }
+  }
+
+  names
+}
+
+test "unpinning a color drops its ticks, and they don't come back with it" {
+  tab = open_with(["Canary", "Lagoon"])
+  tab.click("Blue")
+  tab.click("Canary: Cracked in testing")
+  expect bars_shown(tab) == ["Delft", "Midnight Ink"]
+  tab.click("Remove layer 1, Canary")
+  expect bars_shown(tab).size == 9
+  tab.click("Undo")
+  expect bars_shown(tab).size == 9 and not tab.is_checked("Canary: Cracked in testing")
+}
