@@ -2,6 +2,7 @@
 import icons { Icon }
 import extra/sortable { Sortable }
 import ./bars { Bar }
+import ./cross_section { CrossSection }
 import ./facets { filed_under }
 import ./marks { BehaviorIcon, Dot }
 import ./piece
@@ -17,6 +18,7 @@ pub view WallPanel() {
       "Start over"
     </button>
   </header>
+  <CrossSection layers={piece.layers} warnings={piece.warnings}/>
   if piece.layers.is_empty() {
     <p class="invitation">
       "Nothing on the pipe yet. Pin any bar as the first layer, and the wall grows outward from it."
