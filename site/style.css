@@ -9,6 +9,7 @@
   --ink: #27231f;
   --pencil: #675f54;
   --rule: #d8cfbd;
+  --feint: #bfd2e2;
   --pen: #27418f;
   --radius: 5px;
   --font-size: 15px;
@@ -17,6 +18,7 @@
   --lift: 0 1px 2px #4a3a1c24, 0 3px 10px #4a3a1c12;
 }
 
+:root:has(:modal) { overflow: hidden; scrollbar-gutter: stable }
 body, .studio { background: var(--bench); color: var(--ink) }
 
 /* The small capitals of a printed form. */
@@ -26,6 +28,8 @@ body, .studio { background: var(--bench); color: var(--ink) }
   text-transform: uppercase;
   color: var(--pencil);
 }
+
+.handwriting { font: italic 1rem/1.2 var(--font-heading); color: var(--pen) }
 
 /* A printed box, with a tick in pen that runs over its edge. */
 .tick-box {

@@ -1,3 +1,5 @@
+import ./bar_form { BarForm }
+import ./opened
 import ./bars { Bar }
 import ./catalog { Catalog }
 import ./facet_boxes { TraitFacets }
@@ -13,6 +15,7 @@ view Page() {
       <section class="shelf" aria-label="Catalog" tabindex="-1"><Catalog/></section>
       <aside class="wall" id="wall" aria-label="The wall" tabindex="-1"><WallPanel/></aside>
     </main>
+    if opened.bar is some(bar) { <BarForm key={bar.name} bar={bar}/> }
   </div>
 }
 

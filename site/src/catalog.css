@@ -26,6 +26,14 @@ h2 { margin: 0; font: 600 1.3rem var(--font-heading); white-space: nowrap }
 
 .stock { position: absolute; top: 0.4rem; right: 0.55rem; font-weight: 400 }
 h3 { margin: -0.8rem 0 0; font: 600 1.1rem/1.25 var(--font-heading) }
+.bar-card:hover { box-shadow: 0 2px 4px #4a3a1c30, 0 8px 20px #4a3a1c28 }
+.opener { all: unset; cursor: pointer }
+.opener:hover { text-decoration: underline }
+
+/* The name's button covers the whole card. */
+.opener::after { content: ""; position: absolute; inset: 0; border-radius: var(--radius) }
+.opener:focus-visible::after { outline: 2px solid var(--pen); outline-offset: 2px }
+
 .traits { margin: 0.1rem 0 0.5rem; font-size: 0.75rem; line-height: 1.35; color: var(--pencil) }
 .is-pinned { outline: 2px solid var(--ink); outline-offset: -1px }
 .pin { position: relative; margin-top: auto; border: 1px solid var(--rule); background: none; box-shadow: none }

@@ -5,6 +5,7 @@ import ./browsing
 import ./behavior_facets { BehaviorFacets }
 import ./facets { Candidate }
 import ./tags { Tags }
+import ./opened
 import ./piece
 import ./swatch { Swatch }
 
@@ -48,7 +49,11 @@ view Card(candidate: Candidate) {
   <li class="bar-card" class.is-pinned={piece.layers.has(bar)}>
     <span class="typed stock">{bar.stock_number()}</span>
     <Swatch bar={bar}/>
-    <h3>{bar.title}</h3>
+    <h3>
+      <button class="opener" aria-label="Open {bar.title}" on.click={opened.open(bar)}>
+        {bar.title}
+      </button>
+    </h3>
     <p class="traits">
       "{bar.opacity.label} · {bar.stiffness.label}"
       if bar.reheating != :steady { " · {bar.reheating.label}" }

@@ -63,3 +63,11 @@ pub fn findings(slips: [Slip], one: Bar, other: Bar) -> Findings? {
 pub proof fn order_does_not_matter(slips: [Slip], one: Bar, other: Bar) {
   claim findings(slips, one, other) == findings(slips, other, one)
 }
+
+pub fn never_tried_with(slips: [Slip], bar: Bar) -> List<Bar> {
+  claim every other: Bar {
+    result.has(other) == (other != bar and not was_tested(slips, bar, other))
+  }
+
+  Bar.all.filter(other => other != bar and findings(slips, bar, other) is none)
+}

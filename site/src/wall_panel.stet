@@ -5,6 +5,7 @@ import ./bars { Bar }
 import ./cross_section { CrossSection }
 import ./facets { filed_under }
 import ./marks { BehaviorIcon, Dot }
+import ./opened
 import ./piece
 import ./wall { Trouble, Warning, bars_in }
 
@@ -56,7 +57,13 @@ view Layers() {
       <span class="layer">
         <span class="typed">"{layer.position + 1}"</span>
         <Dot bar={layer.bar}/>
-        <span class="layer-name">{layer.bar.title}</span>
+        <button
+          class="plain layer-name"
+          aria-label="Open layer {layer.position + 1}, {layer.bar.title}"
+          on.click={opened.open(layer.bar)}
+        >
+          {layer.bar.title}
+        </button>
         <button
           class="ghost icon small"
           aria-label="Remove layer {layer.position + 1}, {layer.bar.title}"

@@ -1,0 +1,90 @@
+// A bar's ruled studio form.
+import icons { Icon }
+import widgets/dialog
+import ./bars { Bar, Hue, Opacity, Reheating, Stiffness }
+import ./facets { Candidate }
+import ./marks { Tick }
+import ./opened
+import ./pairings { Pairings }
+import ./piece
+import ./shoebox { studio_slips }
+import ./swatch { Swatch }
+import ./tags { Tags }
+import ./wall { readings }
+
+pub view BarForm(bar: Bar) {
+  <dialog.Dialog
+    class="bar-form"
+    aria-label="Studio form for {bar.title}"
+    on.close={opened.close()}
+  >
+    <header>
+      <span class="typed">"Studio form 3 · Color bar record"</span>
+      <span class="stamp">"No. {bar.stock_number()}"</span>
+      <button class="ghost icon" aria-label="Close the form" on.click={opened.close()}>
+        <Icon name={icons.x}/>
+      </button>
+    </header>
+    <div class="specimen">
+      <div><span class="typed">"Name of color"</span><h2>{bar.title}</h2></div>
+      <Swatch bar={bar}/>
+    </div>
+    <Answer question="Hue" choices={Hue.all.map(it => it.label)} ticked={Int(bar.hue)}/>
+    <Answer question="Opacity" choices={Opacity.all.map(it => it.label)} ticked={Int(bar.opacity)}/>
+    <Answer
+      question="When hot"
+      choices={Stiffness.all.map(it => it.label)}
+      ticked={Int(bar.stiffness)}
+    />
+    <Answer
+      question="On reheating"
+      choices={Reheating.all.map(it => it.label)}
+      ticked={Int(bar.reheating)}
+    />
+    <NextLayer bar={bar}/>
+    <Pairings bar={bar}/>
+  </dialog.Dialog>
+}
+
+view Answer(question: Str, choices: [Str], ticked: Int) {
+  <div class="ruled">
+    <span class="typed">{question}</span>
+    <div class="answers">
+      for at, choice in choices key at {
+        <span class="choice" class.is-chosen={at == ticked}>
+          <Tick is_ticked={at == ticked}/>{choice}
+        </span>
+      }
+    </div>
+  </div>
+}
+
+view NextLayer(bar: Bar) {
+  // Unlike its card, a form also says how a bar that's in the wall would do if it were pinned
+  // again.
+  live candidate = Candidate { bar, readings: readings(studio_slips, piece.layers, bar) }
+
+  <div class="ruled">
+    if piece.can_pin(bar) {
+      <span class="typed">"As layer {piece.layers.size + 1}"</span>
+      <div class="answers outlook">
+        if piece.layers.is_empty() {
+          <span class="handwriting">"Nothing to fight with yet."</span>
+        }
+        <Tags candidate={@candidate}/>
+        <button
+          class="primary small"
+          on.click={
+            piece.pin(bar)
+            opened.close()
+          }
+        >
+          <Icon name={icons.pin}/>"Pin to the wall"
+        </button>
+      </div>
+    } else {
+      <span class="typed">"In the wall"</span>
+      <div class="answers handwriting">"This is the outermost layer."</div>
+    }
+  </div>
+}

@@ -1,0 +1,70 @@
+import test_tabs { BrowserTab, css, in_row, open_tab }
+import ./helpers { layers_shown, open_with }
+
+with test_tabs
+
+// Whether the row says that the bars moved alike, darkened and cracked.
+fn ticks_in_row(tab: BrowserTab, day: Str) -> List<Text> {
+  [3, 4, 5].map(
+    column => tab.attribute(in_row(day, css("td:nth-child({column}) .tick-box")), "aria-label")
+      else ""
+  )
+}
+
+test "a form ticks the bar's four traits" {
+  tab = open_tab("/")
+  tab.click("Open Foxtail")
+  expect tab.texts(css("dialog h2")) == ["Foxtail"] and tab.is_visible("No. 11")
+  expect tab.texts(css(".choice:has(.is-ticked)"))
+    == ["Orange", "Transparent", "Runny", "Turns metallic"]
+}
+
+test "the slips with the wall come first, and both of two that disagree are shown" {
+  tab = open_with(["Delft", "Kingfisher"])
+  tab.click("Open Canary")
+  expect tab.texts(css(".partner b"))[..3] == ["Delft", "Kingfisher", "Delft"]
+  expect tab.texts(css(".past td:nth-child(2)"))[..3]
+    == ["Feb 10, 2024", "Sep 3, 2022", "Nov 21, 2020"]
+  expect ticks_in_row(tab, "Feb 10, 2024") == ["Yes", "No", "No"]
+  expect ticks_in_row(tab, "Sep 3, 2022") == ["Yes", "Yes", "No"]
+  expect ticks_in_row(tab, "Nov 21, 2020") == ["Yes", "No", "Yes"]
+  expect tab.texts(css("dialog .tags li"))
+    == ["Cracked with Delft", "Darkens on Kingfisher", "Moves alike"]
+}
+
+test "a new arrival has no pairings, and has never been tried with the other 59" {
+  tab = open_tab("/?bar=primrose")
+  expect tab.is_visible("Nobody has tested this bar with anything yet.")
+  tab.click("Never tried (59)")
+  expect tab.count(css(".strangers button")) == 59
+  tab.click("Go to Clear")
+  expect tab.is_visible("Past pairings (57)")
+  tab.click("Never tried (2)")
+  expect tab.texts(css(".strangers button")) == ["Primrose", "Thunderhead"]
+}
+
+test "pinning from a form closes it" {
+  tab = open_with(["Canary"])
+  tab.click("Open Lapis")
+  tab.click("Pin to the wall")
+  expect tab.count(css("dialog")) == 0 and layers_shown(tab) == ["Canary", "Lapis"]
+  tab.click("Open layer 2, Lapis")
+  expect tab.is_visible("This is the outermost layer.")
+}
+
+test "Escape and Back each close a form, and leave the facets as they were" {
+  tab = open_with(["Canary"])
+  tab.click("Blue")
+  tab.click("Open Kingfisher")
+  tab.click("Go to Canary")
+  tab.press("escape")
+  expect tab.count(css("dialog")) == 0
+  tab.click("Open Lapis")
+  tab.back()
+  expect tab.count(css("dialog")) == 0 and tab.is_checked("Blue")
+}
+
+test "a link to a bar that doesn't exist shows the catalog" {
+  tab = open_tab("/?bar=unobtainium")
+  expect tab.count(css("dialog")) == 0 and tab.is_visible("All 60 bars")
+}

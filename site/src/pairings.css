@@ -1,0 +1,13 @@
+.pairings-top { display: flex; flex-wrap: wrap; align-items: center; justify-content: space-between; gap: 0.5rem; margin-top: 0.9rem }
+.past { --border: var(--feint); --background: var(--paper); --card: var(--paper); font-size: 0.85rem }
+.past :global(tr) { --row-background: var(--paper) }
+.past :global(th) { background: var(--paper); font-size: 0.8rem }
+.past :global(tr:has(.pinned)) { --row-background: #fdf3c9 }
+.past :global(:is(td, th)) { padding: 0.3rem 0.45rem }
+.partner { display: flex; align-items: center; gap: 0.55rem; text-align: start }
+.partner b { font: 600 1rem/1.1 var(--font-heading) }
+.partner:hover b { text-decoration: underline }
+.pinned { display: block; font-size: 0.7rem; line-height: 1.1; color: var(--pencil) }
+.strangers { display: grid; grid-template-columns: repeat(auto-fill, minmax(9.5rem, 1fr)) }
+.strangers button { justify-content: start; min-height: 2.2rem; border-bottom: 1px solid var(--feint); border-radius: 0 }
+.partner :global(svg) { flex: none }

@@ -1,0 +1,139 @@
+// The lower half of a bar's form: its slips, and the bars that it has never met.
+import fields
+import locale
+import time
+import extra/data_table
+import widgets/tabs
+import ./bars { Bar }
+import ./marks { Dot, SlipTile, Tick }
+import ./opened
+import ./piece
+import ./shoebox { studio_slips }
+import ./slips { Slip, never_tried_with }
+
+type Half = tried | untried
+
+data Pairing {
+  number: Int,
+  partner: Bar,
+  title: Text,
+  day: time.Date,
+  moved_alike: Bool,
+  darkened: Bool,
+  cracked: Bool,
+  note: Text,
+}
+
+Pairing is fields.Fields
+
+// Those with a bar in the wall come first, and then the newest.
+fn pairings_of(slips: [Slip], layers: [Bar], bar: Bar) -> List<Pairing> {
+  var pairings = List<Pairing>()
+  for number, slip in slips {
+    partner = slip.partner_of(bar) else continue
+    Slip { day, moved_alike, darkened, cracked, note, .. } = slip
+    pairings.push(Pairing {
+      number,
+      partner,
+      title: partner.title,
+      day,
+      moved_alike,
+      darkened,
+      cracked,
+      note,
+    })
+  }
+
+  pairings.sorted_by(it => (not layers.has(it.partner), -it.day.day_number()))
+}
+
+pub view Pairings(bar: Bar) {
+  var half = Half.tried
+  live tried = pairings_of(studio_slips, piece.layers, bar)
+  live untried = never_tried_with(studio_slips, bar)
+
+  <div class="pairings-top">
+    <tabs.Tabs
+      id="pairings"
+      aria-label="Pairings"
+      items={Half.all}
+      selected={@half}
+      on.select={@half = value}
+    >
+      view label(it) {
+        match it {
+          :tried => "Past pairings ({@tried.size})"
+          :untried => "Never tried ({@untried.size})"
+        }
+      }
+    </tabs.Tabs>
+  </div>
+  <tabs.Panel id="pairings">
+    match @half {
+      :tried => <PastPairings bar={bar} pairings={@tried}/>
+      :untried => <Strangers bars={@untried}/>
+    }
+  </tabs.Panel>
+}
+
+view PastPairings(bar: Bar, pairings: List<Pairing>) {
+  live columns = [
+    data_table.column("title", "With", width: 180),
+    data_table.column("day", "Fired", width: 105),
+    data_table.column("moved_alike", "Moved alike", width: 108),
+    data_table.column("darkened", "Darkened", width: 94),
+    data_table.column("cracked", "Cracked", width: 86),
+    data_table.column("note", "Note", sortable: false, cell_class: "wrap"),
+  ]
+  live table = data_table.table(pairings, it => "{it.number}", @columns, is_paged: false)
+
+  <data_table.Table
+    table={@table}
+    label="Past pairings"
+    class="past"
+    empty="Nobody has tested this bar with anything yet."
+  >
+    view cell(pairing, field) {
+      match field {
+        "title" => <Partner bar={bar} pairing={pairing}/>
+        "day" => "{locale.date(pairing.day)}"
+        "moved_alike" => <Tick is_ticked={pairing.moved_alike}/>
+        "darkened" => <Tick is_ticked={pairing.darkened}/>
+        "cracked" => <Tick is_ticked={pairing.cracked}/>
+        else => <span class="handwriting">{pairing.note}</span>
+      }
+    }
+  </data_table.Table>
+}
+
+view Partner(bar: Bar, pairing: Pairing) {
+  <button
+    class="plain partner"
+    aria-label="Go to {pairing.title}"
+    on.click={opened.open(pairing.partner)}
+  >
+    <SlipTile
+      first={bar}
+      second={pairing.partner}
+      darkened={pairing.darkened}
+      cracked={pairing.cracked}
+    />
+    <span>
+      <b>{pairing.title}</b>
+      if piece.layers.has(pairing.partner) { <small class="pinned">"in the wall"</small> }
+    </span>
+  </button>
+}
+
+view Strangers(bars: [Bar]) {
+  <div class="strangers">
+    for bar in bars {
+      <button class="ghost small" aria-label="Go to {bar.title}" on.click={opened.open(bar)}>
+        <Dot bar={bar}/>{bar.title}
+      </button>
+    }
+  </div>
+  if bars.is_empty() {
+    <p class="handwriting">"It has been tried with every other bar."</p>
+  }
+}
