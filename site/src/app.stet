@@ -1,3 +1,4 @@
+import widgets/toasts
 import ./bar_form { BarForm }
 import ./opened
 import ./bars { Bar }
@@ -16,6 +17,7 @@ view Page() {
       <aside class="wall" id="wall" aria-label="The wall" tabindex="-1"><WallPanel/></aside>
     </main>
     if opened.bar is some(bar) { <BarForm key={bar.name} bar={bar}/> }
+    <toasts.ToastList/>
   </div>
 }
 

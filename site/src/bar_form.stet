@@ -7,7 +7,7 @@ import ./marks { Tick }
 import ./opened
 import ./pairings { Pairings }
 import ./piece
-import ./shoebox { studio_slips }
+import ./logbook
 import ./swatch { Swatch }
 import ./tags { Tags }
 import ./wall { readings }
@@ -62,7 +62,7 @@ view Answer(question: Str, choices: [Str], ticked: Int) {
 view NextLayer(bar: Bar) {
   // Unlike its card, a form also says how a bar that's in the wall would do if it were pinned
   // again.
-  live candidate = Candidate { bar, readings: readings(studio_slips, piece.layers, bar) }
+  live candidate = Candidate { bar, readings: readings(logbook.slips, piece.layers, bar) }
 
   <div class="ruled">
     if piece.can_pin(bar) {

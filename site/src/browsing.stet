@@ -3,7 +3,7 @@ import text_search
 import ./bars { Bar }
 import ./facets { Candidate, Facet, Ticks }
 import ./piece
-import ./shoebox { studio_slips }
+import ./logbook
 
 pub var search = ""
 var chosen = Ticks()
@@ -17,7 +17,7 @@ task forget_dropped_ticks {
 }
 
 // The list and the counts both start from `named`, so the counts allow for the search.
-live candidates = Bar.all.map(bar => Candidate(studio_slips, piece.layers, bar))
+live candidates = Bar.all.map(bar => Candidate(logbook.slips, piece.layers, bar))
 live named = @candidates.filter(it => text_search.contains(it.bar.title, @search.trim()))
 pub live shown = @ticks.matching(@named)
 pub live is_narrowed = not @ticks.facets.is_empty() or not @search.is_empty()

@@ -8,6 +8,8 @@
 .partner b { font: 600 1rem/1.1 var(--font-heading) }
 .partner:hover b { text-decoration: underline }
 .pinned { display: block; font-size: 0.7rem; line-height: 1.1; color: var(--pencil) }
+.note { display: flex; align-items: center; justify-content: space-between; overflow-wrap: anywhere }
+.discard { flex: none }
 .strangers { display: grid; grid-template-columns: repeat(auto-fill, minmax(9.5rem, 1fr)) }
 .strangers button { justify-content: start; min-height: 2.2rem; border-bottom: 1px solid var(--feint); border-radius: 0 }
 .partner :global(svg) { flex: none }

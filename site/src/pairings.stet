@@ -1,14 +1,16 @@
 // The lower half of a bar's form: its slips, and the bars that it has never met.
 import fields
+import icons { Icon }
 import locale
 import time
 import extra/data_table
 import widgets/tabs
 import ./bars { Bar }
 import ./marks { Dot, SlipTile, Tick }
+import ./new_slip { NewSlip }
 import ./opened
 import ./piece
-import ./shoebox { studio_slips }
+import ./logbook
 import ./slips { Slip, never_tried_with }
 
 type Half = tried | untried
@@ -49,8 +51,9 @@ fn pairings_of(slips: [Slip], layers: [Bar], bar: Bar) -> List<Pairing> {
 
 pub view Pairings(bar: Bar) {
   var half = Half.tried
-  live tried = pairings_of(studio_slips, piece.layers, bar)
-  live untried = never_tried_with(studio_slips, bar)
+  var is_recording = false
+  live tried = pairings_of(logbook.slips, piece.layers, bar)
+  live untried = never_tried_with(logbook.slips, bar)
 
   <div class="pairings-top">
     <tabs.Tabs
@@ -67,7 +70,11 @@ pub view Pairings(bar: Bar) {
         }
       }
     </tabs.Tabs>
+    <button class="small" on.click={@is_recording = true}>
+      <Icon name={icons.pencil}/>"Record a test"
+    </button>
   </div>
+  if @is_recording { <NewSlip bar={bar} on.close={@is_recording = false}/> }
   <tabs.Panel id="pairings">
     match @half {
       :tried => <PastPairings bar={bar} pairings={@tried}/>
@@ -100,7 +107,7 @@ view PastPairings(bar: Bar, pairings: List<Pairing>) {
         "moved_alike" => <Tick is_ticked={pairing.moved_alike}/>
         "darkened" => <Tick is_ticked={pairing.darkened}/>
         "cracked" => <Tick is_ticked={pairing.cracked}/>
-        else => <span class="handwriting">{pairing.note}</span>
+        else => <Note pairing={pairing}/>
       }
     }
   </data_table.Table>
@@ -123,6 +130,21 @@ view Partner(bar: Bar, pairing: Pairing) {
       if piece.layers.has(pairing.partner) { <small class="pinned">"in the wall"</small> }
     </span>
   </button>
+}
+
+view Note(pairing: Pairing) {
+  <span class="note">
+    <span class="handwriting">{pairing.note}</span>
+    if logbook.is_her_own(pairing.number) {
+      <button
+        class="ghost icon small discard"
+        aria-label="Throw away your slip with {pairing.title}"
+        on.click={logbook.throw_away(logbook.slips[pairing.number])}
+      >
+        <Icon name={icons.trash_2}/>
+      </button>
+    }
+  </span>
 }
 
 view Strangers(bars: [Bar]) {

@@ -3,7 +3,7 @@ import json { Json }
 import storage
 import extra/undo
 import ./bars { Bar }
-import ./shoebox { studio_slips }
+import ./logbook
 import ./wall
 
 data SavedWall { layers: List<Bar> = [] }
@@ -13,7 +13,7 @@ var history = undo.History<List<Bar>>.new()
 live saved = storage.slot("wall", SavedWall {}, on.outside_change: @history.clear())
 
 pub live layers = @saved.value.layers
-pub live warnings = wall.warnings(studio_slips, @layers)
+pub live warnings = wall.warnings(logbook.slips, @layers)
 pub live can_undo = @history.can_undo()
 
 // A bar on top of itself would be the same layer, only thicker.

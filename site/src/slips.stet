@@ -1,5 +1,6 @@
 // A test slip records one firing of two bars. The slips are all that the page knows about a pair:
 // it never guesses from a bar's stiffness or hue.
+import json { Json }
 import time
 import ./bars { Bar }
 
@@ -13,6 +14,8 @@ pub data Slip {
   cracked: Bool = false,
   note: Text = "",
 } where first != second
+
+pub Slip is Json
 
 pub fn Slip.is_for(self, one: Bar, other: Bar) -> Bool {
   (@first == one and @second == other) or (@first == other and @second == one)

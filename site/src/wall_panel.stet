@@ -5,9 +5,13 @@ import ./bars { Bar }
 import ./cross_section { CrossSection }
 import ./facets { filed_under }
 import ./marks { BehaviorIcon, Dot }
+import ./new_slip { NewSlip }
 import ./opened
 import ./piece
 import ./wall { Trouble, Warning, bars_in }
+
+// The untested pair whose slip she's writing.
+var recording: (Bar, Bar)? = none
 
 pub view WallPanel() {
   <header>
@@ -34,6 +38,9 @@ pub view WallPanel() {
     </button>
   }
   <div aria-live="polite"><Warnings/></div>
+  if @recording is some((inner, outer)) {
+    <NewSlip bar={inner} suggested={outer} on.close={@recording = none}/>
+  }
 }
 
 // `repeat` counts the layers of the same bar that are inside this one, which tells them apart.
@@ -110,6 +117,15 @@ view WarningNote(warning: Warning) {
         "Layers {place}."
         if warning.trouble == :cracked { " Clear between them won’t help." }
       </small>
+      if warning.trouble == :untried {
+        <button
+          class="small"
+          aria-label="Record a test of layers {place}"
+          on.click={@recording = (inner, outer)}
+        >
+          "Record a test"
+        </button>
+      }
       if warning.trouble == :darkens and inner != :clear and outer != :clear {
         <button
           class="small"

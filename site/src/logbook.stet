@@ -1,0 +1,41 @@
+// All the slips there are: the studio's, and those that she has written in this browser.
+import json { Json }
+import storage
+import widgets/toasts
+import ./shoebox { studio_slips }
+import ./slips { Slip }
+
+data SavedSlips { slips: List<Slip> = [] }
+SavedSlips is Json
+
+// A slip takes a firing to replace, so they're kept in the area that outlasts a browser's crash.
+live saved = storage.slot("slips", SavedSlips {}, area: :unsent)
+
+pub live slips = studio_slips + @saved.value.slips
+
+pub fn is_her_own(position: Int) -> Bool { position >= studio_slips.size }
+
+pub fn file(slip: Slip) {
+  @saved.change(it => it.slips.push(slip))
+  if not @saved.has_failed {
+    toasts.show("Filed the slip for {names_on(slip)}.", kind: :success)
+  }
+}
+
+pub action throw_away(slip: Slip) {
+  overlap if running
+
+  was_there = @saved.change(it => remove_one(edit it.slips, slip))
+  if not was_there { return }
+  if await toasts.show_with_button("Threw away the slip for {names_on(slip)}.", "Put it back") {
+    file(slip)
+  }
+}
+
+fn remove_one(edit own: List<Slip>, slip: Slip) -> Bool {
+  position = own.find(slip) else return false
+  _ = own.remove(position)
+  true
+}
+
+fn names_on(slip: Slip) -> Text { "{slip.first.title} and {slip.second.title}" }

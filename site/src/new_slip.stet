@@ -1,0 +1,80 @@
+// A blank slip, for a test that she has fired herself.
+import locale
+import widgets/dialog
+import ./bars { Bar }
+import ./logbook
+import ./marks { SlipTile }
+import ./slips { Slip }
+
+// This is an AlertDialog so that a stray click outside doesn't lose what she has written.
+pub view NewSlip(bar: Bar, suggested: Bar? = none, on.close) {
+  var today = locale.local_date(Clock.now())
+  var day = locale.local_date(Clock.now())
+  var partner = suggested
+  var moved_alike = false
+  var darkened = false
+  var cracked = false
+  var note = ""
+
+  fn submit() {
+    second = @partner else return
+    fired = @day else return
+    logbook.file(Slip {
+      first: bar,
+      second,
+      day: fired,
+      moved_alike: @moved_alike,
+      darkened: @darkened,
+      cracked: @cracked,
+      note: @note.trim(),
+    })
+
+    on.close()
+  }
+
+  <dialog.AlertDialog class="new-slip" aria-label="New test slip" on.close={on.close()}>
+    <form on.submit={submit()}>
+      <header>
+        <div>
+          <span class="typed">"New test slip"</span><h2 class="handwriting">{bar.title}</h2>
+        </div>
+        <SlipTile
+          first={bar}
+          second={@partner else :clear}
+          darkened={@darkened}
+          cracked={@cracked}
+        />
+      </header>
+      <div class="pair">
+        <label>
+          "Melted with"
+          <select required value={edit @partner}>
+            <option value="">"Choose a bar"</option>
+            for other in Bar.all.sorted_by(it => it.title) if other != bar {
+              <option value={other.name}>{other.title}</option>
+            }
+          </select>
+        </label>
+        <label>
+          "Fired on" <input type="date" required max={@today?.text()} value={edit @day}/>
+        </label>
+      </div>
+      <fieldset>
+        <legend>"What happened? A blank box means no."</legend>
+        <label>
+          <input type="checkbox" class="tick-box" checked={edit @moved_alike}/>"They moved alike"
+        </label>
+        <label>
+          <input type="checkbox" class="tick-box" checked={edit @darkened}/>
+          "They darkened where they touched"
+        </label>
+        <label><input type="checkbox" class="tick-box" checked={edit @cracked}/>"It cracked"</label>
+      </fieldset>
+      <label>"Anything to remember" <input class="handwriting" value={edit @note}/></label>
+      <footer>
+        <button type="button" class="ghost" on.click={on.close()}>"Cancel"</button>
+        <button class="primary">"File the slip"</button>
+      </footer>
+    </form>
+  </dialog.AlertDialog>
+}

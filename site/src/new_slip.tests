@@ -1,0 +1,88 @@
+import test_tabs { css }
+import ./helpers { count_beside, notices, open_with }
+
+with test_tabs
+
+test "filing a slip settles an untested pair, and outlasts a reload" {
+  tab = open_with(["Canary", "Moonlight"])
+  tab.click("Record a test of layers 1 and 2")
+  tab.click("They darkened where they touched")
+  tab.click("File the slip")
+  expect notices(tab) == ["Canary and Moonlight darken where they touch."]
+  tab.reload()
+  expect notices(tab) == ["Canary and Moonlight darken where they touch."]
+  tab.click("Remove layer 2, Moonlight")
+  tab.click("Blue")
+  expect count_beside(tab, "Canary: Darkens where they touch") == 3
+  expect count_beside(tab, "Canary: Never tried") == 1
+}
+
+test "a slip that's left half filled changes nothing, and the next one is blank" {
+  tab = open_with(["Canary", "Moonlight"])
+  tab.click("Record a test of layers 1 and 2")
+  tab.click("It cracked")
+  tab.click("Cancel")
+  expect notices(tab) == ["Canary and Moonlight have never been tried together."]
+  tab.click("Record a test of layers 1 and 2")
+  expect not tab.is_checked("It cracked")
+}
+
+test "a slip needs a second bar, and a day that has come" {
+  tab = open_with([])
+  tab.click("Open Primrose")
+  tab.click("Record a test")
+  tab.click("File the slip")
+  tab.type("Melted with", "Lapis")
+  tab.type("Fired on", "2999-01-01")
+  tab.click("File the slip")
+  tab.click("Cancel")
+  expect tab.is_visible("Past pairings (0)")
+}
+
+test "her own slip can be thrown away and put back, and the studio's can't" {
+  tab = open_with([])
+  tab.click("Open Primrose")
+  tab.click("Record a test")
+  tab.type("Melted with", "Lapis")
+  tab.click("It cracked")
+  tab.type("Anything to remember", "Ping.")
+  tab.click("File the slip")
+  expect tab.texts(css(".past .handwriting")) == ["Ping."] and tab.is_visible("Never tried (58)")
+  expect tab.count(css(".tile-crack")) == 1 and tab.count(css(".tile-stain")) == 0
+  tab.click("Throw away your slip with Lapis")
+  expect tab.is_visible("Never tried (59)")
+  tab.click("Put it back")
+  expect tab.is_visible("Past pairings (1)") and tab.count(css(".discard")) == 1
+  tab.visit("/?bar=canary")
+  expect tab.count(css(".discard")) == 0
+}
+
+test "a good slip of her own doesn't lift a cracking warning" {
+  tab = open_with(["Canary", "Midnight Ink"])
+  tab.click("Open Canary")
+  tab.click("Record a test")
+  tab.type("Melted with", "Midnight Ink")
+  tab.click("File the slip")
+  expect tab.is_visible("Filed the slip for Canary and Midnight Ink.")
+  tab.click("Close the form")
+  expect notices(tab) == ["Canary and Midnight Ink cracked in testing."]
+}
+
+test "two tabs that each have a slip open both get theirs filed" {
+  one = open_with(["Canary", "Moonlight", "Primrose"])
+  other = open_with([])
+  one.click("Record a test of layers 1 and 2")
+  other.click("Record a test of layers 2 and 3")
+  one.click("File the slip")
+  other.click("File the slip")
+  one.reload()
+  expect notices(one) == ["Canary and Primrose have never been tried together."]
+}
+
+test "a slip that couldn't be saved isn't said to be filed" {
+  tab = open_with(["Canary", "Moonlight"])
+  tab.set_storage_full(true)
+  tab.click("Record a test of layers 1 and 2")
+  tab.click("File the slip")
+  expect not tab.is_visible("Filed the slip for Canary and Moonlight.")
+}
