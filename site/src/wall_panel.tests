@@ -74,3 +74,9 @@ test "a saved wall that can't be read leaves an empty one that works" {
   tab.click("Pin Lapis")
   expect layers_shown(tab) == ["Lapis"]
 }
+
+test "a double click removes one layer, and not the one that takes its place" {
+  tab = open_with(["Canary", "Lapis", "Delft"])
+  tab.double_click("Remove layer 1, Canary")
+  expect layers_shown(tab) == ["Lapis", "Delft"]
+}
