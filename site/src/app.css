@@ -19,22 +19,24 @@ hgroup p { margin: 0; font: italic 1rem var(--font-heading); color: #d5cbb8 }
   background-image: linear-gradient(90deg, #0002, #fff6 30%, #fff0 55%, #0004);
 }
 
-main {
+@media (max-width: 44rem) {
+  .masthead { display: block; padding: 0 0.75rem }
+  .rack { height: 1.3rem }
+}
+
+main.is-wide {
   display: grid;
   grid-template-columns: 13.5rem minmax(0, 1fr) clamp(21rem, 27vw, 28rem);
   align-items: start;
 }
 
 .rail { position: sticky; top: 0; max-height: 100dvh; padding: 1.1rem 1.25rem; overflow-y: auto }
-.shelf { padding: 1rem 1.25rem 2rem 0; outline: none }
+.shelf { padding: 1rem 0.75rem 5rem; outline: none }
+.is-wide .shelf { padding: 1rem 1.25rem 2rem 0 }
 
 .wall {
   position: sticky;
   top: 0;
-  display: grid;
-  grid-template-columns: minmax(0, 1fr);
-  grid-auto-rows: max-content;
-  gap: 0.7rem;
   height: 100dvh;
   padding: 1rem 1.25rem;
   overflow-y: auto;

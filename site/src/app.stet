@@ -3,18 +3,36 @@ import ./bar_form { BarForm }
 import ./opened
 import ./bars { Bar }
 import ./catalog { Catalog }
+import ./dock { Dock }
 import ./facet_boxes { TraitFacets }
 import ./swatch { SwatchGradients }
 import ./wall_panel { WallPanel }
+
+const three_columns = "(min-width: 66rem)"
+
+var is_wide = Window.matches_media(three_columns)
+
+task follow_width {
+  loop {
+    await Window.wait_for(["resize"])
+    @is_wide = Window.matches_media(three_columns)
+  }
+}
 
 view Page() {
   <div class="studio light">
     <SwatchGradients/>
     <Masthead/>
-    <main>
-      <aside class="rail" aria-label="Traits"><TraitFacets/></aside>
+    <main class.is-wide={@is_wide}>
+      if @is_wide {
+        <aside class="rail" aria-label="Traits"><TraitFacets/></aside>
+      }
       <section class="shelf" aria-label="Catalog" tabindex="-1"><Catalog/></section>
-      <aside class="wall" id="wall" aria-label="The wall" tabindex="-1"><WallPanel/></aside>
+      if @is_wide {
+        <aside class="wall" aria-label="The wall" tabindex="-1"><WallPanel/></aside>
+      } else {
+        <Dock/>
+      }
     </main>
     if opened.bar is some(bar) { <BarForm key={bar.name} bar={bar}/> }
     <toasts.ToastList/>

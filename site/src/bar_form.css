@@ -18,6 +18,7 @@ header {
   z-index: 5;
   display: flex;
   align-items: center;
+  flex-wrap: nowrap;
   gap: 0.8rem;
   padding: 0.8rem 0 0.5rem;
   border-bottom: 4px double var(--ink);
@@ -61,3 +62,9 @@ h2 { margin: 0; font: italic 400 clamp(1.6rem, 5vw, 2.7rem)/1.15 var(--font-head
 .is-chosen { color: var(--pen); font-weight: 600 }
 .outlook { justify-content: space-between; column-gap: 0.5rem }
 .outlook :global(ul.tags) { margin: 0 }
+
+@media (max-width: 36rem) {
+  .ruled { display: block; padding-top: 0.4rem }
+  .answers { height: auto; padding-inline: 0; border: 0 }
+  .choice { width: auto; min-width: 33%; gap: 0.35rem; font-size: 0.78rem }
+}

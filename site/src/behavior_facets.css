@@ -42,7 +42,7 @@
 .cell :global(span.count) { min-width: 2ch; margin: 0; font-size: 0.9rem }
 
 /* These stay in sight, since she may be far down the shelf when a pin makes them appear. */
-@media (min-width: 70rem) and (min-height: 40rem) {
+@media (min-width: 66rem) and (min-height: 40rem) {
   .behaviors { position: sticky; top: 0.4rem; z-index: 2; max-height: 36dvh; overflow-y: auto }
   .headings { position: sticky; top: 0; z-index: 1; background: var(--paper) }
 }

@@ -1,10 +1,5 @@
-.trait-facets {
-  display: grid;
-  grid-template-columns: repeat(auto-fit, minmax(10rem, 1fr));
-  gap: 0.85rem 1rem;
-}
-
-fieldset { display: block; min-width: 0; margin: 0; padding: 0; border: 0 }
+.trait-facets { columns: 10rem; column-gap: 0.75rem }
+fieldset { display: block; min-width: 0; margin: 0 0 0.85rem; padding: 0; border: 0; break-inside: avoid }
 legend { width: 100%; margin: 0 0 0.2rem; padding: 0 0 0.15rem; border-bottom: 1px solid #bdb29b }
 
 .facet {

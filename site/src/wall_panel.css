@@ -1,3 +1,4 @@
+.wall-panel { display: grid; grid-template-columns: minmax(0, 1fr); gap: 0.7rem }
 header { display: flex; align-items: center }
 h2 { flex: 1; margin: 0; font: 600 1.3rem var(--font-heading) }
 .invitation { margin: 0; font: italic 1.05rem/1.4 var(--font-heading); text-align: center }

@@ -14,30 +14,32 @@ import ./wall { Trouble, Warning, bars_in }
 var recording: (Bar, Bar)? = none
 
 pub view WallPanel() {
-  <header>
-    <h2>"The wall"</h2>
-    <button class="ghost small" disabled={not piece.can_undo} on.click={piece.undo_change()}>
-      <Icon name={icons.undo_2}/>"Undo"
-    </button>
-    <button class="ghost small" disabled={piece.layers.is_empty()} on.click={piece.start_over()}>
-      "Start over"
-    </button>
-  </header>
-  <CrossSection layers={piece.layers} warnings={piece.warnings}/>
-  if piece.layers.is_empty() {
-    <p class="invitation">
-      "Nothing on the pipe yet. Pin any bar as the first layer, and the wall grows outward from it."
-    </p>
-    <button class="primary" on.click={piece.pin(:canary)}>
-      <Dot bar={:canary}/>"Start with Canary yellow"
-    </button>
-  } else {
-    <Layers/>
-    <button class="small" disabled={not piece.can_pin(:clear)} on.click={piece.pin(:clear)}>
-      <Icon name={icons.plus}/>"Add a layer of clear"
-    </button>
-  }
-  <div aria-live="polite"><Warnings/></div>
+  <div class="wall-panel">
+    <header>
+      <h2>"The wall"</h2>
+      <button class="ghost small" disabled={not piece.can_undo} on.click={piece.undo_change()}>
+        <Icon name={icons.undo_2}/>"Undo"
+      </button>
+      <button class="ghost small" disabled={piece.layers.is_empty()} on.click={piece.start_over()}>
+        "Start over"
+      </button>
+    </header>
+    <CrossSection layers={piece.layers} warnings={piece.warnings}/>
+    if piece.layers.is_empty() {
+      <p class="invitation">
+        "Nothing on the pipe yet. Pin any bar as the first layer, and the wall grows outward from it."
+      </p>
+      <button class="primary" on.click={piece.pin(:canary)}>
+        <Dot bar={:canary}/>"Start with Canary yellow"
+      </button>
+    } else {
+      <Layers/>
+      <button class="small" disabled={not piece.can_pin(:clear)} on.click={piece.pin(:clear)}>
+        <Icon name={icons.plus}/>"Add a layer of clear"
+      </button>
+    }
+    <div aria-live="polite"><Warnings/></div>
+  </div>
   if @recording is some((inner, outer)) {
     <NewSlip bar={inner} suggested={outer} on.close={@recording = none}/>
   }
