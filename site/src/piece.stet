@@ -14,6 +14,7 @@ live saved = storage.slot("wall", SavedWall {}, on.outside_change: @history.clea
 
 pub live layers = @saved.value.layers
 pub live warnings = wall.warnings(logbook.slips, @layers)
+pub live remarks = wall.remarks(logbook.slips, @layers)
 pub live can_undo = @history.can_undo()
 
 // A bar on top of itself would be the same layer, only thicker.

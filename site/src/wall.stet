@@ -120,3 +120,29 @@ pub fn with_clear_under(layers: [Bar], outer: Int) -> List<Bar> {
 
 // The wall with `bar` on its outside.
 pub fn with_layer(layers: [Bar], bar: Bar) -> List<Bar> { layers + [bar] }
+
+// Something that's worth knowing about two bars in the wall, and falls short of a warning.
+pub type Remark = kept_apart(Bar, Bar) | moved_differently(Bar, Bar)
+
+pub fn remarks(slips: [Slip], layers: [Bar]) -> List<Remark> {
+  var made = List<Remark>()
+  bars = bars_in(layers)
+  for at, outer in bars {
+    for inner in bars[..at] {
+      found = findings(slips, inner, outer) else continue
+      if found.darkens and not touch_anywhere(layers, inner, outer) { made.push(:kept_apart(inner, outer)) }
+      if not found.moves_alike { made.push(:moved_differently(inner, outer)) }
+    }
+  }
+
+  made
+}
+
+fn touch_anywhere(layers: [Bar], one: Bar, other: Bar) -> Bool {
+  for outer in 1..layers.size {
+    neighbors = layers[outer - 1..=outer]
+    if neighbors.has(one) and neighbors.has(other) { return true }
+  }
+
+  false
+}

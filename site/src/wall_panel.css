@@ -33,3 +33,4 @@ h2 { flex: 1; margin: 0; font: 600 1.3rem var(--font-heading) }
 
 .notice small { display: block; margin-top: 0.15rem; font-size: 0.8rem; color: var(--ink) }
 .notice button { margin-top: 0.4rem; border: 1px solid var(--tone); background: var(--paper) }
+.remark { margin: 0 }

@@ -8,7 +8,7 @@ import ./marks { BehaviorIcon, Dot }
 import ./new_slip { NewSlip }
 import ./opened
 import ./piece
-import ./wall { Trouble, Warning, bars_in }
+import ./wall { Remark, Trouble, Warning, bars_in }
 
 // The untested pair whose slip she's writing.
 var recording: (Bar, Bar)? = none
@@ -39,6 +39,7 @@ pub view WallPanel() {
       </button>
     }
     <div aria-live="polite"><Warnings/></div>
+    for remark in piece.remarks key remark { <RemarkNote remark={remark}/> }
   </div>
   if @recording is some((inner, outer)) {
     <NewSlip bar={inner} suggested={outer} on.close={@recording = none}/>
@@ -139,4 +140,17 @@ view WarningNote(warning: Warning) {
       }
     </div>
   </li>
+}
+
+view RemarkNote(remark: Remark) {
+  <p class="handwriting remark">
+    match remark {
+      :kept_apart(
+        inner, outer,
+      ) => "The glass between {inner.title} and {outer.title} keeps them clean."
+      :moved_differently(
+        inner, outer,
+      ) => "{inner.title} and {outer.title} moved differently when hot."
+    }
+  </p>
 }

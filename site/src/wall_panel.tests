@@ -80,3 +80,17 @@ test "a double click removes one layer, and not the one that takes its place" {
   tab.double_click("Remove layer 1, Canary")
   expect layers_shown(tab) == ["Lapis", "Delft"]
 }
+
+test "the wall remarks on colors that it keeps apart, unless they touch somewhere else" {
+  tab = open_with(["Canary", "Clear", "Kingfisher"])
+  expect tab.texts(css(".remark")) == ["The glass between Canary and Kingfisher keeps them clean."]
+  tab.click("Pin Canary")
+  expect tab.count(css(".remark")) == 0
+}
+
+test "the wall remarks on colors that moved differently, and doesn't guess about untested ones" {
+  tab = open_with(["Canary", "Moonlight"])
+  expect tab.count(css(".remark")) == 0
+  tab.click("Pin Clear")
+  expect tab.texts(css(".remark")) == ["Moonlight and Clear moved differently when hot."]
+}
