@@ -19,7 +19,7 @@
 }
 
 :root:has(:modal) { overflow: hidden; scrollbar-gutter: stable }
-body, .studio { background: var(--bench); color: var(--ink) }
+html, body, .studio { background: var(--bench); color: var(--ink) }
 
 /* The small capitals of a printed form. */
 .typed {
@@ -37,6 +37,7 @@ body, .studio { background: var(--bench); color: var(--ink) }
   position: relative;
   display: inline-block;
   flex: none;
+  vertical-align: middle;
   width: 0.9rem;
   height: 0.9rem;
   margin: 0;

@@ -3,7 +3,7 @@
 .toolbar button { flex: none }
 h2 { margin: 0; font: 600 1.3rem var(--font-heading); white-space: nowrap }
 .no-bars { padding: 3rem 1rem; font: italic 1.15rem var(--font-heading); text-align: center }
-.key { max-width: 40rem; margin-top: 1.25rem; font-size: 0.8rem; color: var(--pencil) }
+.small-print { margin-top: 0.5rem; font-size: 0.8rem; color: var(--pencil) }
 
 .cards {
   display: grid;

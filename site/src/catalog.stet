@@ -7,7 +7,7 @@ import ./facets { Candidate }
 import ./tags { Tags }
 import ./opened
 import ./piece
-import ./swatch { Swatch }
+import ./swatch { Swatch, SwatchKey }
 
 pub view Catalog() {
   <header class="toolbar">
@@ -36,11 +36,8 @@ pub view Catalog() {
   <ul class="cards">
     for candidate in browsing.shown { <Card candidate={candidate}/> }
   </ul>
-  <p class="key">
-    "Each bar is drawn with one end hot. The lines show through transparent glass, "
-    "soft glass droops, and the tip has the color that it turns on reheating. "
-    "The bars and their history are invented."
-  </p>
+  <SwatchKey/>
+  <p class="small-print">"The bars and the studio’s test history are invented."</p>
 }
 
 view Card(candidate: Candidate) {

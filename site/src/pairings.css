@@ -1,5 +1,7 @@
 .pairings-top { display: flex; flex-wrap: wrap; align-items: center; justify-content: space-between; gap: 0.5rem; margin-top: 0.9rem }
-.past { --border: var(--feint); --background: var(--paper); --card: var(--paper); font-size: 0.85rem }
+
+/* With a height of its own, the table keeps its headings above the boxes as it scrolls. */
+.past { --border: var(--feint); max-height: min(100dvh - 12rem, 54rem); font-size: 0.85rem }
 .past :global(tr) { --row-background: var(--paper) }
 .past :global(th) { background: var(--paper); font-size: 0.8rem }
 .past :global(tr:has(.pinned)) { --row-background: #fdf3c9 }

@@ -13,3 +13,15 @@
 
 /* A browser ignores gradients that are inside `display: none`. */
 .gradients { position: absolute; width: 0; height: 0 }
+
+.swatch-key {
+  display: grid;
+  grid-template-columns: 6.5rem 1fr;
+  align-items: center;
+  gap: 0.6rem;
+  margin: 1.25rem 0 0;
+  padding-top: 1rem;
+  border-top: 1px solid var(--rule);
+}
+
+figcaption { display: grid; margin: 0; font-size: 0.8rem; line-height: 1.4; color: var(--pencil) }

@@ -23,6 +23,17 @@ pub view Swatch(bar: Bar) {
   </svg>
 }
 
+pub view SwatchKey() {
+  <figure class="swatch-key">
+    <Swatch bar={:gold_ruby}/>
+    <figcaption>
+      <span class="typed">"How to read a bar"</span>
+      "The lines show through transparent glass. The softer it is, the more its hot end droops. "
+      "The tip has the color that it turns on reheating."
+    </figcaption>
+  </figure>
+}
+
 // The page draws these once, for all of its swatches.
 pub view SwatchGradients() {
   <svg class="gradients" aria-hidden="true">

@@ -130,7 +130,10 @@ pub fn remarks(slips: [Slip], layers: [Bar]) -> List<Remark> {
   for at, outer in bars {
     for inner in bars[..at] {
       found = findings(slips, inner, outer) else continue
-      if found.darkens and not touch_anywhere(layers, inner, outer) { made.push(:kept_apart(inner, outer)) }
+      if found.darkens and not touch_anywhere(layers, inner, outer) {
+        made.push(:kept_apart(inner, outer))
+      }
+
       if not found.moves_alike { made.push(:moved_differently(inner, outer)) }
     }
   }

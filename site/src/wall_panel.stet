@@ -8,6 +8,7 @@ import ./marks { BehaviorIcon, Dot }
 import ./new_slip { NewSlip }
 import ./opened
 import ./piece
+import ./swatch { SwatchKey }
 import ./wall { Remark, Trouble, Warning, bars_in }
 
 // The untested pair whose slip she's writing.
@@ -32,6 +33,7 @@ pub view WallPanel() {
       <button class="primary" on.click={piece.pin(:canary)}>
         <Dot bar={:canary}/>"Start with Canary yellow"
       </button>
+      <SwatchKey/>
     } else {
       <Layers/>
       <button class="small" disabled={not piece.can_pin(:clear)} on.click={piece.pin(:clear)}>
