@@ -66,5 +66,5 @@ h2 { margin: 0; font: italic 400 clamp(1.6rem, 5vw, 2.7rem)/1.15 var(--font-head
 @media (max-width: 36rem) {
   .ruled { display: block; padding-top: 0.4rem }
   .answers { height: auto; padding-inline: 0; border: 0 }
-  .choice { width: auto; min-width: 33%; gap: 0.35rem; font-size: 0.78rem }
+  .choice { width: auto; min-width: 33%; padding-inline-end: 0.6rem; font-size: 0.78rem }
 }

@@ -7,7 +7,7 @@ h2 { margin: 0; font: 600 1.3rem var(--font-heading); white-space: nowrap }
 
 .cards {
   display: grid;
-  grid-template-columns: repeat(auto-fill, minmax(10.25rem, 1fr));
+  grid-template-columns: repeat(auto-fill, minmax(9.9rem, 1fr));
   gap: 0.7rem;
   margin: 0;
   padding: 0;

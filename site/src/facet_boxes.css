@@ -1,4 +1,4 @@
-.trait-facets { columns: 10rem; column-gap: 0.75rem }
+.trait-facets { columns: 9.5rem; column-gap: 0.75rem }
 fieldset { display: block; min-width: 0; margin: 0 0 0.85rem; padding: 0; border: 0; break-inside: avoid }
 legend { width: 100%; margin: 0 0 0.2rem; padding: 0 0 0.15rem; border-bottom: 1px solid #bdb29b }
 
