@@ -72,3 +72,5 @@ html, body, .studio { background: var(--bench); color: var(--ink) }
 .tone-darkens { --tone: #6d4108; --wash: #f8e7c4 }
 .tone-cracked { --tone: #a81f1a; --wash: #fbe2dc }
 .tone-untried { --tone: #57535f; --wash: #edebec }
+
+.studio:has(.dock) .toasts { --toasts-inset: auto 1rem 4.25rem auto }

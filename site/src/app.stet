@@ -6,7 +6,7 @@ import ./catalog { Catalog }
 import ./dock { Dock }
 import ./facet_boxes { TraitFacets }
 import ./swatch { SwatchGradients }
-import ./wall_panel { WallPanel }
+import ./wall_panel { SlipForWarning, WallPanel }
 
 const three_columns = "(min-width: 66rem)"
 
@@ -35,6 +35,7 @@ view Page() {
       }
     </main>
     if opened.bar is some(bar) { <BarForm key={bar.name} bar={bar}/> }
+    <SlipForWarning/>
     <toasts.ToastList/>
   </div>
 }

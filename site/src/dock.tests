@@ -1,5 +1,5 @@
 import test_tabs { css, open_tab, wait }
-import ./helpers { bars_shown, notices }
+import ./helpers { bars_shown, notices, open_with }
 
 with test_tabs
 
@@ -18,4 +18,25 @@ test "on a phone, the traits and the wall are drawers, and the dock counts the w
   expect not tab.overflows_horizontally(css("html"))
   tab.click(css(".wall-button"))
   expect notices(tab) == ["Canary and Delft cracked in testing."]
+}
+
+test "turning a tablet doesn't lose a slip that's half written" {
+  tab = open_with(["Canary", "Moonlight"])
+  tab.click("Record a test of layers 1 and 2")
+  tab.click("It cracked")
+  tab.resize(800, 1200)
+  wait(1s)
+  tab.click("File the slip")
+  tab.click(css(".wall-button"))
+  expect notices(tab) == ["Canary and Moonlight cracked in testing."]
+}
+
+test "a slip can be filed from the wall's drawer" {
+  tab = open_with(["Canary", "Moonlight"])
+  tab.resize(360, 740)
+  wait(1s)
+  tab.click(css(".wall-button"))
+  tab.click("Record a test of layers 1 and 2")
+  tab.click("File the slip")
+  expect notices(tab) == ["This wall sits quietly."]
 }

@@ -43,6 +43,10 @@ pub view WallPanel() {
     <div aria-live="polite"><Warnings/></div>
     for remark in piece.remarks key remark { <RemarkNote remark={remark}/> }
   </div>
+}
+
+// The page draws this apart from the panel, which goes into a drawer when a tablet is turned.
+pub view SlipForWarning() {
   if @recording is some((inner, outer)) {
     <NewSlip bar={inner} suggested={outer} on.close={@recording = none}/>
   }
