@@ -61,8 +61,8 @@ const with_metal: List<Bar> = [
 
 // Glasses crack if they shrink by different amounts as they cool. Clear is at 0.
 table shrinkage(bar: Bar) -> Int {
-  :enamel => -3
-  :delft or :midnight or :spruce or :ember or :shell or :mallard => -2
+  :spruce => -3
+  :delft or :midnight or :enamel or :ember or :shell or :mallard => -2
   :moss or :damson or :cocoa or :mustard or :pewter or :amethyst => -1
   :canary or :marigold or :peony or :lagoon or :wisteria or :rosehip or :ivory => 1
   :absinthe or :robins_egg or :oxblood or :starling => 2

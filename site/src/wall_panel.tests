@@ -94,3 +94,7 @@ test "the wall remarks on colors that moved differently, and doesn't guess about
   tab.click("Pin Clear")
   expect tab.texts(css(".remark")) == ["Moonlight and Clear moved differently when hot."]
 }
+
+test "clear is a glass like any other, and can crack too" {
+  expect notices(open_with(["Spruce", "Clear"])) == ["Spruce and Clear cracked in testing."]
+}
