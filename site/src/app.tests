@@ -16,3 +16,10 @@ test "a swatch runs from its bar's color to the one that it turns" {
   expect tab.attribute(css("#heat-1 stop:first-child"), "stop-color") == "#b3203a"
   expect tab.attribute(css("#heat-1 stop:last-child"), "stop-color") == "#5e0a1c"
 }
+
+test "clicking and typing at random breaks nothing" {
+  set_time_limit(120s)
+  tab = open_tab("/")
+  tab.click("Pin Canary")
+  tab.run_random_steps(80)
+}

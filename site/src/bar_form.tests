@@ -1,4 +1,4 @@
-import test_tabs { BrowserTab, css, in_row, open_tab }
+import test_tabs { BrowserTab, css, in_row, open_tab, wait }
 import ./helpers { layers_shown, open_with }
 
 with test_tabs
@@ -67,4 +67,23 @@ test "Escape and Back each close a form, and leave the facets as they were" {
 test "a link to a bar that doesn't exist shows the catalog" {
   tab = open_tab("/?bar=unobtainium")
   expect tab.count(css("dialog")) == 0 and tab.is_visible("All 60 bars")
+}
+
+test "she keeps her place on the shelf, however many forms she leafs through" {
+  tab = open_with(["Canary"])
+  tab.hover("Open Lapis")
+  place = tab.bounding_box("Open Lapis")
+  tab.click("Open Lapis")
+  tab.click("Go to Canary")
+  tab.click("Close the form")
+  wait(1s)
+  expect tab.bounding_box("Open Lapis") == place
+  expect tab.is_focused("Open Lapis")
+}
+
+test "sorting by a box gathers the slips that have it ticked" {
+  tab = open_tab("/?bar=clear")
+  tab.click(css("th button", text: "Cracked"))
+  tab.click(css("th button", text: "Cracked"))
+  expect tab.texts(css(".partner b"))[0] == "Spruce"
 }
