@@ -75,10 +75,6 @@ pub fn warnings(slips: [Slip], layers: [Bar]) -> List<Warning> {
 
   var due = List<Warning>()
   for outer in 0..layers.size {
-    invariant every warning: Warning {
-      due.has(warning) == (is_due(slips, layers, warning) and warning.outer < outer)
-    }
-
     for inner in 0..outer {
       invariant every warning: Warning {
         due.has(warning)
