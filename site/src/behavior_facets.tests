@@ -76,3 +76,9 @@ test "unpinning a color drops its ticks, and they don't come back with it" {
   tab.click("Undo")
   expect bars_shown(tab).size == 9 and not tab.is_checked("Canary: Cracked in testing")
 }
+
+test "the page says which layer is next, and which color it would touch" {
+  tab = open_with(["Canary", "Lagoon"])
+  expect tab.texts(css(".pin"))[0] == "Pin as layer 3"
+  expect tab.attribute(css(".line:has(small)"), "aria-label") == "Against Lagoon"
+}

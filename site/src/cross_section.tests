@@ -37,3 +37,9 @@ test "a wall of any thickness stays inside the picture" {
   layer_count = each(0..80)
   expect Layout(layer_count).x(F64(layer_count + 1), 0.5) <= 340.0
 }
+
+test "in the vase, the first layer reaches furthest in" {
+  tab = open_with(["Canary", "Lapis"])
+  expect tab.attribute(css(`.cross-section [stroke="#f8d313"]`), "stroke-width") == "16"
+  expect tab.attribute(css(`.cross-section [stroke="#2340b0"]`), "stroke-width") == "8"
+}

@@ -86,3 +86,15 @@ test "a slip that couldn't be saved isn't said to be filed" {
   tab.click("File the slip")
   expect not tab.is_visible("Filed the slip for Canary and Moonlight.")
 }
+
+test "a slip keeps the day and the boxes that she filled in" {
+  tab = open_with(["Lapis"])
+  tab.click("Open Primrose")
+  tab.click("Record a test")
+  tab.type("Melted with", "Lapis")
+  tab.type("Fired on", "2026-06-05")
+  tab.click("They moved alike")
+  tab.click("File the slip")
+  expect tab.texts(css(".past td:nth-child(2)")) == ["Jun 5, 2026"]
+  expect tab.texts(css("dialog .tags li")) == ["Sits quietly", "Moves alike"]
+}
