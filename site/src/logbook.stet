@@ -1,15 +1,15 @@
 // All the slips there are: the studio's, and those that she has written in this browser.
-import json { Json }
 import storage
 import widgets/toasts
+import ./saved_slips { SavedSlips }
 import ./shoebox { studio_slips }
 import ./slips { Slip }
 
-data SavedSlips { slips: List<Slip> = [] }
-SavedSlips is Json
-
 // A slip takes a firing to replace, so they're kept in the area that outlasts a browser's crash.
-live saved = storage.slot("slips", SavedSlips {}, area: :unsent)
+live saved = storage.slot("slips", SavedSlips {}, from_text: read_saved, area: :unsent)
+
+// A slot starts afresh if its reader gives none, so this one never does.
+fn read_saved(text: Str) -> SavedSlips? { SavedSlips.from_text(text) }
 
 pub live slips = studio_slips + @saved.value.slips
 

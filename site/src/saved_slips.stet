@@ -1,0 +1,59 @@
+// Her own slips, as the browser keeps them. What's saved may have been damaged, or written by
+// another version of the page, and then each slip is read by itself.
+import json { Json }
+import ./slips { Slip }
+
+// `unreadable` has the text of each entry that isn't a slip. It may be the only record of a firing,
+// so it's saved along with the rest.
+pub data SavedSlips { slips: List<Slip> = [], unreadable: List<Text> = [] }
+pub SavedSlips is Json { is_saved = true }
+
+// The same JSON, with its slips not yet read.
+data Envelope { slips: List<json.RawJson>, unreadable: List<Text> = [] }
+Envelope is Json
+
+// Text that can't even be split into slips counts as one entry. What couldn't be read before is
+// tried again, since this version of the page may know its bars.
+pub fn SavedSlips.from_text(text: Str) -> SavedSlips {
+  claim every saved: SavedSlips {
+    if saved.unreadable.is_empty() and json.spells(text, saved) { result == saved }
+  }
+
+  if json.try_decode<SavedSlips>(text) is some(whole) and whole.unreadable.is_empty() {
+    return whole
+  }
+
+  envelope = json.try_decode<Envelope>(text) else return read_each([text])
+  read_each(envelope.slips.map(entry => entry.json()) + envelope.unreadable)
+}
+
+fn read_each(entries: [Text]) -> SavedSlips {
+  // A slip that can be read counts, whatever lies beside it.
+  claim every entry in entries {
+    every slip: Slip {
+      if json.means(entry, slip) { result.slips.has(slip) }
+    }
+  }
+
+  // No slip is made up, and no entry is dropped.
+  claim every slip in result.slips {
+    any entry in entries { json.means(entry, slip) }
+  }
+
+  claim every entry in entries {
+    result.unreadable.has(entry) or any slip in result.slips { json.means(entry, slip) }
+  }
+
+  claim result.slips.size + result.unreadable.size == entries.size
+
+  var saved = SavedSlips {}
+  for entry in entries {
+    if json.try_decode<Slip>(entry) is some(slip) {
+      saved.slips.push(slip)
+    } else {
+      saved.unreadable.push(entry)
+    }
+  }
+
+  saved
+}
