@@ -6,6 +6,7 @@ import ./catalog { Catalog }
 import ./dock { Dock }
 import ./facet_boxes { TraitFacets }
 import ./swatch { SwatchGradients }
+import ./unreadable_slips { UnreadableSlips }
 import ./wall_panel { SlipForWarning, WallPanel }
 
 const three_columns = "(min-width: 66rem)"
@@ -23,6 +24,7 @@ view Page() {
   <div class="studio light">
     <SwatchGradients/>
     <Masthead/>
+    <UnreadableSlips/>
     <main class.is-wide={@is_wide}>
       if @is_wide {
         <aside class="rail" aria-label="Traits"><TraitFacets/></aside>

@@ -1,7 +1,7 @@
 // All the slips there are: the studio's, and those that she has written in this browser.
 import storage
 import widgets/toasts
-import ./saved_slips { SavedSlips }
+import ./saved_slips { SavedSlips, remove_one }
 import ./shoebox { studio_slips }
 import ./slips { Slip }
 
@@ -12,6 +12,7 @@ live saved = storage.slot("slips", SavedSlips {}, from_text: read_saved, area: :
 fn read_saved(text: Str) -> SavedSlips? { SavedSlips.from_text(text) }
 
 pub live slips = studio_slips + @saved.value.slips
+pub live unreadable = @saved.value.unreadable
 
 pub fn is_her_own(position: Int) -> Bool { position >= studio_slips.size }
 
@@ -32,10 +33,14 @@ pub action throw_away(slip: Slip) {
   }
 }
 
-fn remove_one(edit own: List<Slip>, slip: Slip) -> Bool {
-  position = own.find(slip) else return false
-  _ = own.remove(position)
-  true
+pub action throw_away_unreadable(entry: Text) {
+  overlap if running
+
+  was_there = @saved.change(it => remove_one(edit it.unreadable, entry))
+  if not was_there { return }
+  if await toasts.show_with_button("Threw away the unreadable entry.", "Put it back") {
+    @saved.change(it => it.unreadable.push(entry))
+  }
 }
 
 fn names_on(slip: Slip) -> Text { "{slip.first.title} and {slip.second.title}" }

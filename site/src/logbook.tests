@@ -1,4 +1,4 @@
-import test_tabs { BrowserTab }
+import test_tabs { BrowserTab, css, in_row, wait }
 import ./helpers { notices, open_with }
 
 with test_tabs
@@ -30,4 +30,64 @@ test "filing a slip keeps both those that can be read and those that can't" {
   expect notices(tab)
     == [crack_warning, "Harbor Cobalt and Primrose have never been tried together."]
   expect SavedSlips.from_text(tab.stored(:unsent, "slips") else "").unreadable == [unknown_bar]
+}
+
+fn alerts(tab: BrowserTab) -> List<Text> { tab.texts(css("[role=alert] strong")) }
+
+test "an alert counts what can't be read, and shows its text" {
+  tab = open_with_saved(listing([unknown_bar, crack, "7"]))
+  expect alerts(tab) == ["2 saved entries among your slips can’t be read."]
+  tab.click("Show what was saved")
+  expect tab.texts(css(".unreadable code")) == [unknown_bar, "7"]
+  tab.click("Throw away unreadable entry 2")
+  expect tab.texts(css(".unreadable code")) == [unknown_bar] and notices(tab) == [crack_warning]
+}
+
+test "no wall is said to sit quietly until she has thrown away what can't be read" {
+  tab = open_with_saved(listing([crack.replace("2026-06-05", "last June")]))
+  expect notices(tab) == ["No warning from the slips that can be read."]
+  tab.click("Show what was saved")
+  tab.click("Throw away unreadable entry 1")
+  expect alerts(tab).is_empty() and notices(tab) == ["This wall sits quietly."]
+  tab.click("Put it back")
+  tab.reload()
+  expect alerts(tab) == ["1 saved entry among your slips can’t be read."]
+}
+
+test "saved text that was cut short raises the alert, which outlasts the next save" {
+  cut_short = listing([crack]).first_bytes(60)
+  tab = open_with_saved(cut_short)
+  tab.click("Pin Primrose")
+  tab.click("Record a test of layers 1 and 3")
+  tab.click("File the slip")
+  tab.reload()
+  expect notices(tab) == ["Harbor Cobalt and Primrose have never been tried together."]
+  tab.click("Show what was saved")
+  expect tab.texts(css(".unreadable code")) == [cut_short]
+}
+
+test "on a phone the alert shows with the wall's drawer shut, as soon as another tab saves" {
+  tab = open_with([])
+  tab.resize(360, 740)
+  tab.store(:unsent, "slips", listing([crack, unknown_bar]))
+  wait(1s)
+  tab.click("Show what was saved")
+  expect alerts(tab).size == 1 and not tab.overflows_horizontally(css("html"))
+}
+
+test "throwing away one of two slips that are alike leaves the other, and what can't be read" {
+  tab = open_with_saved(listing([unknown_bar, crack, crack]))
+  tab.click("Open Canary")
+  tab.click(css("tr:has(.discard) + tr .discard"))
+  tab.visit("/?bar=canary")
+  expect tab.count(css(".discard")) == 1
+  tab.click("Close the form")
+  expect notices(tab) == [crack_warning] and alerts(tab).size == 1
+}
+
+test "a double click throws away one unreadable entry, and not the one that takes its place" {
+  tab = open_with_saved(listing(["7", "8"]))
+  tab.click("Show what was saved")
+  tab.double_click("Throw away unreadable entry 1")
+  expect tab.texts(css(".unreadable code")) == ["8"]
 }

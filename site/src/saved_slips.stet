@@ -57,3 +57,17 @@ fn read_each(entries: [Text]) -> SavedSlips {
 
   saved
 }
+
+// Two firings can give slips that are alike, and throwing one away leaves the other.
+pub fn remove_one<T: Equal + Copy>(edit entries: List<T>, entry: T) -> Bool {
+  claim result == (old entries).has(entry)
+  claim if result {
+    is_permutation(entries + [entry], old entries)
+  } else {
+    identical(entries, old entries)
+  }
+
+  position = entries.find(entry) else return false
+  _ = entries.remove(position)
+  true
+}

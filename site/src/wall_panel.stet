@@ -4,6 +4,7 @@ import extra/sortable { Sortable }
 import ./bars { Bar }
 import ./cross_section { CrossSection }
 import ./facets { filed_under }
+import ./logbook
 import ./marks { BehaviorIcon, Dot }
 import ./new_slip { NewSlip }
 import ./opened
@@ -95,16 +96,29 @@ view Layers() {
 view Warnings() {
   <ul class="notices">
     for warning in piece.warnings key warning { <WarningNote warning={warning}/> }
-    if piece.warnings.is_empty() and bars_in(piece.layers).size > 1 {
-      <li class="notice tone-quiet">
-        <BehaviorIcon behavior={:quiet}/>
-        <div>
-          <strong>"This wall sits quietly."</strong>
-          <small>"Every pair has been tested. None cracked, and none that touch darkened."</small>
-        </div>
-      </li>
-    }
+    if piece.warnings.is_empty() and bars_in(piece.layers).size > 1 { <NoWarnings/> }
   </ul>
+}
+
+// A slip that can't be read may be the one that says this wall cracks.
+view NoWarnings() {
+  if logbook.unreadable.is_empty() {
+    <li class="notice tone-quiet">
+      <BehaviorIcon behavior={:quiet}/>
+      <div>
+        <strong>"This wall sits quietly."</strong>
+        <small>"Every pair has been tested. None cracked, and none that touch darkened."</small>
+      </div>
+    </li>
+  } else {
+    <li class="notice tone-untried">
+      <BehaviorIcon behavior={:untried}/>
+      <div>
+        <strong>"No warning from the slips that can be read."</strong>
+        <small>"What can’t be read may be about this wall. It’s at the top of the page."</small>
+      </div>
+    </li>
+  }
 }
 
 table complaint(trouble: Trouble) -> Str {
