@@ -91,3 +91,13 @@ test "a double click throws away one unreadable entry, and not the one that take
   tab.double_click("Throw away unreadable entry 1")
   expect tab.texts(css(".unreadable code")) == ["8"]
 }
+
+test "a double click throws away one slip, and not the one that takes its place" {
+  sound = `{"first":"canary","second":"cobalt","day":"2026-06-06"}`
+  tab = open_with_saved(listing([sound, crack]))
+  tab.click("Open Canary")
+  tab.double_click(in_row("Jun 6, 2026", css(".discard")))
+  expect tab.count(css(".discard")) == 1
+  tab.click("Close the form")
+  expect notices(tab) == [crack_warning]
+}

@@ -136,7 +136,10 @@ view Note(pairing: Pairing) {
   <span class="note">
     <span class="handwriting">{pairing.note}</span>
     if logbook.is_her_own(pairing.number) {
+      // The next slip takes this one's number. The key gives it a new button, which ignores the
+      // second half of a double click.
       <button
+        key={logbook.slips.size}
         class="ghost icon small discard"
         aria-label="Throw away your slip with {pairing.title}"
         on.click={logbook.throw_away(logbook.slips[pairing.number])}
