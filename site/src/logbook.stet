@@ -8,11 +8,15 @@ import ./slips { Slip }
 // A slip takes a firing to replace, so they're kept in the area that outlasts a browser's crash.
 live saved = storage.slot("slips", SavedSlips {}, from_text: read_saved, area: :unsent)
 
+// The page used to read her slips all or none. If one was unreadable, the next save moved them all
+// to this key.
+live set_aside = storage.slot("slips.unread", SavedSlips {}, from_text: read_saved, area: :unsent)
+
 // A slot starts afresh if its reader gives none, so this one never does.
 fn read_saved(text: Str) -> SavedSlips? { SavedSlips.from_text(text) }
 
-pub live slips = studio_slips + @saved.value.slips
-pub live unreadable = @saved.value.unreadable
+pub live slips = studio_slips + @set_aside.value.slips + @saved.value.slips
+pub live unreadable = @set_aside.value.unreadable + @saved.value.unreadable
 
 pub fn is_her_own(position: Int) -> Bool { position >= studio_slips.size }
 
@@ -27,6 +31,7 @@ pub action throw_away(slip: Slip) {
   overlap if running
 
   was_there = @saved.change(it => remove_one(edit it.slips, slip))
+    or @set_aside.change(it => remove_one(edit it.slips, slip))
   if not was_there { return }
   if await toasts.show_with_button("Threw away the slip for {names_on(slip)}.", "Put it back") {
     file(slip)
@@ -37,6 +42,7 @@ pub action throw_away_unreadable(entry: Text) {
   overlap if running
 
   was_there = @saved.change(it => remove_one(edit it.unreadable, entry))
+    or @set_aside.change(it => remove_one(edit it.unreadable, entry))
   if not was_there { return }
   if await toasts.show_with_button("Threw away the unreadable entry.", "Put it back") {
     @saved.change(it => it.unreadable.push(entry))

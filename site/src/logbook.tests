@@ -101,3 +101,18 @@ test "a double click throws away one slip, and not the one that takes its place"
   tab.click("Close the form")
   expect notices(tab) == [crack_warning]
 }
+
+test "slips that an earlier version set aside count again, and can be thrown away" {
+  tab = open_with_saved(listing([`{"first":"lapis","second":"primrose","day":"2026-07-01"}`]))
+  tab.store(:unsent, "slips.unread", listing([crack, unknown_bar]))
+  tab.reload()
+  expect notices(tab) == [crack_warning] and alerts(tab).size == 1
+  tab.click("Show what was saved")
+  tab.click("Throw away unreadable entry 1")
+  tab.click("Open Canary")
+  tab.click("Throw away your slip with Harbor Cobalt")
+  tab.visit("/")
+  expect notices(tab) == ["This wall sits quietly."]
+  tab.click("Open Primrose")
+  expect tab.texts(css(".partner b")) == ["Lapis"]
+}
