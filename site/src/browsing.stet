@@ -1,7 +1,6 @@
 // What she's looking for, and the bars that answer to it.
 import text_search
-import ./bars { Bar }
-import ./facets { Candidate, Facet, Ticks }
+import ./facets { Facet, Ticks, shelf }
 import ./piece
 import ./logbook
 
@@ -17,7 +16,7 @@ task forget_dropped_ticks {
 }
 
 // The list and the counts both start from `named`, so the counts allow for the search.
-live candidates = Bar.all.map(bar => Candidate(logbook.slips, piece.layers, bar))
+live candidates = shelf(logbook.slips, piece.layers)
 live named = @candidates.filter(it => text_search.contains(it.bar.title, @search.trim()))
 pub live shown = @ticks.matching(@named)
 pub live is_narrowed = not @ticks.facets.is_empty() or not @search.is_empty()

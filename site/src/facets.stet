@@ -59,6 +59,13 @@ pub fn Candidate.new(slips: [Slip], layers: [Bar], bar: Bar) -> Candidate {
   Candidate { bar, readings: if layers.has(bar) { [] } else { readings(slips, layers, bar) } }
 }
 
+pub fn shelf(slips: [Slip], layers: [Bar]) -> List<Candidate> {
+  claim result.map(candidate => candidate.bar) == Bar.all
+  claim every candidate in result { candidate == Candidate(slips, layers, candidate.bar) }
+
+  Bar.all.map(bar => Candidate(slips, layers, bar))
+}
+
 fn Subject.covers(self, reading: Reading) -> Bool {
   self == :whole_wall or self == :layer(reading.partner)
 }

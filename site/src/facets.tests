@@ -1,12 +1,8 @@
 import ./shoebox { studio_slips }
 
-fn candidates(layers: [Bar]) -> List<Candidate> {
-  Bar.all.map(bar => Candidate(studio_slips, layers, bar))
-}
-
 fn blues(layers: [Bar], subject: Subject, behavior: Behavior) -> List<Bar> {
   ticks = Ticks().choosing(:hue(:blue)).choosing(:against(subject, behavior))
-  ticks.matching(candidates(layers)).map(candidate => candidate.bar)
+  ticks.matching(shelf(studio_slips, layers)).map(candidate => candidate.bar)
 }
 
 test "the blues are sorted by how they'd sit on Canary" {

@@ -40,6 +40,12 @@ pub spec fn has_darkened(slips: [Slip], one: Bar, other: Bar) -> Bool {
   any slip in slips { slip.is_for(one, other) and slip.darkened }
 }
 
+pub spec fn always_moved_alike(slips: [Slip], one: Bar, other: Bar) -> Bool {
+  every slip in slips {
+    if slip.is_for(one, other) { slip.moved_alike }
+  }
+}
+
 // What all of a pair's slips add up to.
 pub data Findings { moves_alike: Bool, darkens: Bool, cracked: Bool }
 
@@ -49,11 +55,7 @@ pub fn findings(slips: [Slip], one: Bar, other: Bar) -> Findings? {
   claim (result is none) == not was_tested(slips, one, other)
   claim (result?.cracked else false) == has_cracked(slips, one, other)
   claim (result?.darkens else false) == has_darkened(slips, one, other)
-  claim if result is some(found) {
-    found.moves_alike == every slip in slips {
-      if slip.is_for(one, other) { slip.moved_alike }
-    }
-  }
+  claim if result is some(found) { found.moves_alike == always_moved_alike(slips, one, other) }
 
   if not slips.any(slip => slip.is_for(one, other)) { return none }
   Findings {

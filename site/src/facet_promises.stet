@@ -1,0 +1,83 @@
+// Which bars each facet picks. The spec functions say it from the slips and the bars' traits alone,
+// so that a mistake in the readings or the facets can't make a count and its list wrong together.
+import ./bars { Bar }
+import ./facets { Behavior, Candidate, Facet, Subject, Ticks, shelf }
+import ./slips { Slip, always_moved_alike, has_cracked, has_darkened, was_tested }
+
+// How `bar`, as the next layer, stands with one color in the wall.
+spec fn pair_is(behavior: Behavior, slips: [Slip], layers: [Bar], pinned: Bar, bar: Bar) -> Bool {
+  is_tested = was_tested(slips, pinned, bar)
+  cracks = has_cracked(slips, pinned, bar)
+  darkens = has_darkened(slips, pinned, bar) and layers.last() == pinned
+  match behavior {
+    :quiet => is_tested and not cracks and not darkens
+    :moves_alike => is_tested and always_moved_alike(slips, pinned, bar)
+    :darkens => darkens
+    :cracked => cracks
+    :untried => not is_tested
+  }
+}
+
+// Trouble takes one other color in the wall, and praise takes all of them.
+spec fn wall_is(behavior: Behavior, slips: [Slip], layers: [Bar], bar: Bar) -> Bool {
+  with_one = any pinned in layers {
+    pinned != bar and pair_is(behavior, slips, layers, pinned, bar)
+  }
+
+  with_all = every pinned in layers {
+    pinned == bar or pair_is(behavior, slips, layers, pinned, bar)
+  }
+
+  if behavior is :quiet | :moves_alike { with_one and with_all } else { with_one }
+}
+
+spec fn belongs_under(facet: Facet, slips: [Slip], layers: [Bar], bar: Bar) -> Bool {
+  match facet {
+    :hue(hue) => bar.hue == hue
+    :opacity(opacity) => bar.opacity == opacity
+    :stiffness(stiffness) => bar.stiffness == stiffness
+    :reheating(reheating) => bar.reheating == reheating
+    :against(:whole_wall, behavior) => not layers.has(bar) and wall_is(behavior, slips, layers, bar)
+    :against(:layer(pinned), behavior) =>
+      not layers.has(bar) and layers.has(pinned) and pair_is(behavior, slips, layers, pinned, bar)
+  }
+}
+
+pub proof fn each_facet_picks_its_bars(slips: [Slip], layers: [Bar], facet: Facet, bar: Bar) {
+  claim Candidate(slips, layers, bar).fits(facet) == belongs_under(facet, slips, layers, bar)
+}
+
+// Of the bars that a search by name leaves, the catalog lists just those that belong under every
+// tick.
+pub proof fn the_list_is_right(slips: [Slip], layers: [Bar], named: [Candidate], ticks: Ticks) {
+  require every candidate in named { shelf(slips, layers).has(candidate) }
+  claim ticks.matching(named)
+    == named.filter(it => ticks.facets.all(facet => belongs_under(facet, slips, layers, it.bar)))
+
+  prove every candidate in named {
+    every facet in ticks.facets {
+      candidate.fits(facet) == belongs_under(facet, slips, layers, candidate.bar)
+    }
+  } by {
+    each_facet_picks_its_bars(slips, layers, facet, candidate.bar)
+  }
+}
+
+// The harm to avoid is praise that a slip in the shoebox contradicts.
+pub proof fn one_bad_slip_withholds_praise(
+  slips: [Slip],
+  slip: Slip,
+  layers: [Bar],
+  pinned: Bar,
+  bar: Bar,
+  subject: Subject,
+) {
+  require slips.has(slip) and slip.is_for(pinned, bar) and layers.has(pinned)
+  require subject == :whole_wall or subject == :layer(pinned)
+
+  spec candidate = Candidate(slips, layers, bar)
+  claim if candidate.fits(:against(subject, :moves_alike)) { slip.moved_alike }
+  claim if candidate.fits(:against(subject, :quiet)) {
+    not slip.cracked and not (slip.darkened and layers.last() == pinned)
+  }
+}
