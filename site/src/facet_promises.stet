@@ -1,8 +1,10 @@
-// Which bars each facet picks. The spec functions say it from the slips and the bars' traits alone,
-// so that a mistake in the readings or the facets can't make a count and its list wrong together.
+// Which bars each facet picks, and what ticking it does. The spec functions say it from the slips
+// and the bars' traits alone, so that a mistake in the readings or the facets can't make a count
+// and its list wrong together.
 import ./bars { Bar }
-import ./facets { Behavior, Candidate, Facet, Subject, Ticks, shelf }
+import ./facets { Behavior, Candidate, Facet, Subject, Ticks, shelf, subjects }
 import ./slips { Slip, always_moved_alike, has_cracked, has_darkened, was_tested }
+import ./wall { bars_in }
 
 // How `bar`, as the next layer, stands with one color in the wall.
 spec fn pair_is(behavior: Behavior, slips: [Slip], layers: [Bar], pinned: Bar, bar: Bar) -> Bool {
@@ -79,5 +81,53 @@ pub proof fn one_bad_slip_withholds_praise(
   claim if candidate.fits(:against(subject, :moves_alike)) { slip.moved_alike }
   claim if candidate.fits(:against(subject, :quiet)) {
     not slip.cracked and not (slip.darkened and layers.last() == pinned)
+  }
+}
+
+type Question = hue | opacity | stiffness | reheating | movement(Subject) | trouble(Subject)
+
+spec fn question_of(facet: Facet) -> Question {
+  match facet {
+    :hue(_) => :hue
+    :opacity(_) => :opacity
+    :stiffness(_) => :stiffness
+    :reheating(_) => :reheating
+    :against(subject, :moves_alike) => :movement(subject)
+    :against(subject, _) => :trouble(subject)
+  }
+}
+
+// Ticking a box unticks just the other answers to its question, and unticking one leaves the rest.
+pub proof fn a_tick_changes_only_its_question(ticks: Ticks, facet: Facet, other: Facet) {
+  claim ticks.choosing(facet).facets.has(other)
+    == (other == facet or (ticks.facets.has(other) and question_of(other) != question_of(facet)))
+  claim ticks.without(facet).facets.has(other) == (ticks.facets.has(other) and other != facet)
+}
+
+spec fn is_offered(facet: Facet, layers: [Bar]) -> Bool {
+  match facet {
+    :against(:whole_wall, _) => not layers.is_empty()
+    :against(:layer(pinned), _) => layers.has(pinned) and any other in layers { other != pinned }
+    else => true
+  }
+}
+
+// When the wall changes, a tick stays just if its box is still on the page.
+pub proof fn no_tick_is_out_of_sight(layers: [Bar], ticks: Ticks, facet: Facet) {
+  claim if facet is :against(subject, _) {
+    subjects(layers).has(subject) == is_offered(facet, layers)
+  }
+
+  claim ticks.fitted_to(layers).facets.has(facet)
+    == (ticks.facets.has(facet) and is_offered(facet, layers))
+
+  spec colors = bars_in(layers)
+  prove colors.is_empty() == layers.is_empty()
+  prove if colors.size == 1 {
+    every bar in layers { bar == colors[0] }
+  }
+
+  prove if colors.size > 1 {
+    colors[0] != colors[1] and layers.has(colors[0]) and layers.has(colors[1])
   }
 }

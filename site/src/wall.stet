@@ -27,6 +27,9 @@ pub fn Reading.is_kept_apart(self) -> Bool { (@found?.darkens else false) and no
 // Each bar that's in the wall, once, from the inside out.
 pub fn bars_in(layers: [Bar]) -> List<Bar> {
   claim every bar: Bar { result.has(bar) == layers.has(bar) }
+  claim every later in 0..result.size {
+    every earlier in 0..later { result[earlier] != result[later] }
+  }
 
   var bars = List<Bar>()
   for bar in layers {
