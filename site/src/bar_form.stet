@@ -10,7 +10,6 @@ import ./piece
 import ./logbook
 import ./swatch { Swatch }
 import ./tags { Tags }
-import ./wall { readings }
 
 pub view BarForm(bar: Bar) {
   <dialog.Dialog
@@ -62,7 +61,7 @@ view Answer(question: Str, choices: [Str], ticked: Int) {
 view NextLayer(bar: Bar) {
   // Unlike its card, a form also says how a bar that's in the wall would do if it were pinned
   // again.
-  live candidate = Candidate { bar, readings: readings(logbook.slips, piece.layers, bar) }
+  live candidate = Candidate.if_pinned(logbook.slips, piece.layers, bar)
 
   <div class="ruled">
     if piece.can_pin(bar) {

@@ -1,5 +1,5 @@
 import test_tabs { BrowserTab, css, in_row, open_tab, wait }
-import ./helpers { layers_shown, open_with }
+import ./helpers { layers_shown, notices, open_with }
 
 with test_tabs
 
@@ -86,4 +86,22 @@ test "sorting by a box gathers the slips that have it ticked" {
   tab.click(css("th button", text: "Cracked"))
   tab.click(css("th button", text: "Cracked"))
   expect tab.texts(css(".partner b"))[0] == "Spruce"
+}
+
+test "clear's form doesn't set it against the clear that's already in the wall" {
+  tab = open_with(["Clear", "Canary"])
+  tab.click("Open Clear")
+  expect tab.texts(css("dialog .tags li")) == ["Sits quietly", "Moves alike"]
+  tab.click("Pin to the wall")
+  expect layers_shown(tab) == ["Clear", "Canary", "Clear"]
+  expect notices(tab) == ["This wall sits quietly."]
+}
+
+test "a form foretells the warning that pinning its bar a second time brings" {
+  tab = open_with(["Canary", "Clear", "Kingfisher"])
+  expect notices(tab) == ["This wall sits quietly."]
+  tab.click("Open Canary")
+  expect tab.texts(css("dialog .tags li")) == ["Darkens on Kingfisher", "Moves alike"]
+  tab.click("Pin to the wall")
+  expect notices(tab) == ["Kingfisher and Canary darken where they touch."]
 }

@@ -49,6 +49,17 @@ pub proof fn each_facet_picks_its_bars(slips: [Slip], layers: [Bar], facet: Face
   claim Candidate(slips, layers, bar).fits(facet) == belongs_under(facet, slips, layers, bar)
 }
 
+// A form's tags go by the same rules, whether or not its bar is already in the wall.
+pub proof fn a_form_is_tagged_by_its_slips(
+  slips: [Slip],
+  layers: [Bar],
+  bar: Bar,
+  behavior: Behavior,
+) {
+  claim Candidate.if_pinned(slips, layers, bar).behaves(:whole_wall, behavior)
+    == wall_is(behavior, slips, layers, bar)
+}
+
 // Of the bars that a search by name leaves, the catalog lists just those that belong under every
 // tick.
 pub proof fn the_list_is_right(slips: [Slip], layers: [Bar], named: [Candidate], ticks: Ticks) {

@@ -51,7 +51,9 @@ pub fn readings(slips: [Slip], layers: [Bar], bar: Bar) -> List<Reading> {
   }
 
   claim every reading in result {
-    layers.has(reading.partner) and reading == next_reading(slips, layers, reading.partner, bar)
+    reading.partner != bar
+      and layers.has(reading.partner)
+      and reading == next_reading(slips, layers, reading.partner, bar)
   }
 
   partners = bars_in(layers).filter(partner => partner != bar)
