@@ -1,7 +1,7 @@
 // What the brief promises, proved of the functions that the page calls, for any slips and any wall.
 import ./bars { Bar }
 import ./facets { Behavior, Candidate, filed_under }
-import ./slips { Slip, was_tested }
+import ./slips { Slip, has_cracked, has_darkened, was_tested }
 import ./wall { Trouble, Warning, next_reading, readings, warnings, with_clear_under, with_layer }
 
 // A pair that nobody has tested is marked as untried and as nothing else, touching or not.
@@ -34,6 +34,52 @@ pub proof fn clear_lifts_only_darkening(
       .has(Warning { trouble, inner, outer: inner + 2 })
     == (trouble != :darkens
       and warnings(slips, layers).has(Warning { trouble, inner, outer: inner + 1 }))
+}
+
+// Where a layer is once clear has gone in at `seam`.
+spec fn moved_out(position: Size, seam: Size) -> Int {
+  if position < seam { position } else { position + 1 }
+}
+
+// Among all the layers that were there, clear lifts the darkening at its own seam, and neither
+// lifts nor adds any other warning.
+pub proof fn clear_leaves_the_rest_of_the_wall(
+  slips: [Slip],
+  layers: [Bar],
+  seam: Size,
+  trouble: Trouble,
+  inner: Size,
+  outer: Size,
+) {
+  require 0 < seam < layers.size
+
+  spec is_lifted = trouble == :darkens and inner == seam - 1 and outer == seam
+  spec moved = Warning { trouble, inner: moved_out(inner, seam), outer: moved_out(outer, seam) }
+  claim warnings(slips, with_clear_under(layers, seam)).has(moved)
+    == (warnings(slips, layers).has(Warning { trouble, inner, outer }) and not is_lifted)
+}
+
+// The new layer is judged against each of the others by clear's own slips, and isn't taken on
+// trust.
+pub proof fn clear_brings_its_own_warnings(
+  slips: [Slip],
+  layers: [Bar],
+  seam: Size,
+  trouble: Trouble,
+  position: Size,
+) {
+  require 0 < seam < layers.size and position < layers.size
+
+  spec bar = layers[position]
+  spec moved = moved_out(position, seam)
+  spec is_earned = match trouble {
+    :cracked => has_cracked(slips, bar, :clear)
+    :darkens => has_darkened(slips, bar, :clear) and seam - 1 <= position <= seam
+    :untried => bar != :clear and not was_tested(slips, bar, :clear)
+  }
+
+  claim is_earned == warnings(slips, with_clear_under(layers, seam))
+    .has(Warning { trouble, inner: min(moved, seam), outer: max(moved, seam) })
 }
 
 // In the catalog too, an untested pair is filed under "Never tried" and nowhere else, and one such

@@ -115,6 +115,8 @@ fn warnings_between(slips: [Slip], layers: [Bar], inner: Int, outer: Int) -> Lis
 // The wall with a layer of clear just inside the layer at `outer`.
 pub fn with_clear_under(layers: [Bar], outer: Int) -> List<Bar> {
   require 0 < outer < layers.size
+  claim result.size == layers.size + 1 and result[outer] == :clear
+  claim result[..outer] + result[outer + 1..] == layers
 
   layers[..outer] + [Bar.clear] + layers[outer..]
 }

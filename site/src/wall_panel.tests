@@ -98,3 +98,24 @@ test "the wall remarks on colors that moved differently, and doesn't guess about
 test "clear is a glass like any other, and can crack too" {
   expect notices(open_with(["Spruce", "Clear"])) == ["Spruce and Clear cracked in testing."]
 }
+
+test "clear that lifts a darkening leaves the wall's other warnings, and can bring its own" {
+  tab = open_with(["Delft", "Canary", "Kingfisher", "Spruce"])
+  stain = "Canary and Kingfisher darken where they touch."
+  before = notices(tab)
+  expect before.has(stain) and before.has("Delft and Canary cracked in testing.")
+  tab.click("Put clear between layers 2 and 3")
+  var expected = before.filter(notice => notice != stain)
+  expected.push("Clear and Spruce cracked in testing.")
+  expect notices(tab).sorted() == expected.sorted()
+}
+
+test "more clear isn't offered for a color that darkens with clear" {
+  tab = open_with(["Clear", "Lapis", "Clear"])
+  stain = `{"slips":[{"first":"lapis","second":"clear","day":"2026-06-05","darkened":true}]}`
+  tab.store(:unsent, "slips", stain)
+  tab.reload()
+  expect notices(tab)
+    == ["Clear and Lapis darken where they touch.", "Lapis and Clear darken where they touch."]
+  expect tab.count(css(".notice button")) == 0
+}
