@@ -60,6 +60,23 @@ pub proof fn a_form_is_tagged_by_its_slips(
     == wall_is(behavior, slips, layers, bar)
 }
 
+// A tag such as "Cracked with Canary" names all the colors that it should, and no others.
+pub proof fn tags_name_the_right_colors(
+  slips: [Slip],
+  layers: [Bar],
+  bar: Bar,
+  behavior: Behavior,
+  pinned: Bar,
+) {
+  spec candidate = Candidate.if_pinned(slips, layers, bar)
+  spec is_partner = layers.has(pinned) and pinned != bar
+  claim candidate.partners(behavior).has(pinned)
+    == (is_partner and pair_is(behavior, slips, layers, pinned, bar))
+  claim candidate.kept_apart_from().has(pinned)
+    == (is_partner and has_darkened(slips, pinned, bar) and layers.last() != pinned)
+  claim layers.has(bar) or Candidate(slips, layers, bar) == candidate
+}
+
 // Of the bars that a search by name leaves, the catalog lists just those that belong under every
 // tick.
 pub proof fn the_list_is_right(slips: [Slip], layers: [Bar], named: [Candidate], ticks: Ticks) {

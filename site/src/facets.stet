@@ -93,6 +93,16 @@ pub fn Candidate.behaves(self, subject: Subject, behavior: Behavior) -> Bool {
   has_example and @readings.all(reading => not subject.covers(reading) or behavior.is_in(reading))
 }
 
+// The colors in the wall that it behaves this way with.
+pub fn Candidate.partners(self, behavior: Behavior) -> List<Bar> {
+  @readings.filter(reading => behavior.is_in(reading)).map(reading => reading.partner)
+}
+
+// The colors in the wall that it would darken with, if there weren't glass between them.
+pub fn Candidate.kept_apart_from(self) -> List<Bar> {
+  @readings.filter(reading => reading.is_kept_apart()).map(reading => reading.partner)
+}
+
 pub fn Candidate.fits(self, facet: Facet) -> Bool {
   match facet {
     :hue(hue) => @bar.hue == hue

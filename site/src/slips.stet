@@ -18,6 +18,9 @@ pub data Slip {
 pub Slip is Json
 
 pub fn Slip.is_for(self, one: Bar, other: Bar) -> Bool {
+  // The spec functions call this too, so it needs a claim of its own.
+  claim result == is_permutation([one, other], [@first, @second])
+
   (@first == one and @second == other) or (@first == other and @second == one)
 }
 

@@ -1,13 +1,13 @@
 // The tags that say how a bar would behave as the next layer.
 import icons { Icon }
+import ./bars { Bar }
 import ./facets { Behavior, Candidate }
 import ./marks { BehaviorIcon }
-import ./wall { Reading }
 
 const worst_first: List<Behavior> = [:cracked, :darkens, :untried, :quiet, :moves_alike]
 
 pub view Tags(candidate: Candidate) {
-  live kept_apart = candidate.readings.filter(reading => reading.is_kept_apart())
+  live kept_apart = candidate.kept_apart_from()
 
   <ul class="tags">
     for behavior in worst_first if candidate.behaves(:whole_wall, behavior) {
@@ -16,13 +16,13 @@ pub view Tags(candidate: Candidate) {
       </li>
     }
     if not @kept_apart.is_empty() {
-      <li><Icon name={icons.shield}/>"Kept apart from {partners(@kept_apart)}"</li>
+      <li><Icon name={icons.shield}/>"Kept apart from {titles(@kept_apart)}"</li>
     }
   </ul>
 }
 
 fn wording(candidate: Candidate, behavior: Behavior) -> Text {
-  names = partners(candidate.readings.filter(reading => behavior.is_in(reading)))
+  names = titles(candidate.partners(behavior))
   match behavior {
     :cracked => "Cracked with {names}"
     :darkens => "Darkens on {names}"
@@ -31,6 +31,4 @@ fn wording(candidate: Candidate, behavior: Behavior) -> Text {
   }
 }
 
-fn partners(readings: [Reading]) -> Text {
-  readings.map(reading => reading.partner.title).join(", ")
-}
+fn titles(bars: [Bar]) -> Text { bars.map(bar => bar.title).join(", ") }

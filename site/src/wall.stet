@@ -78,6 +78,9 @@ pub spec fn is_due(slips: [Slip], layers: [Bar], warning: Warning) -> Bool {
 pub fn warnings(slips: [Slip], layers: [Bar]) -> List<Warning> {
   claim every warning: Warning { result.has(warning) == is_due(slips, layers, warning) }
 
+  // A phone's dock shows only the first one's color.
+  claim every warning in result { Int(result[0].trouble) <= Int(warning.trouble) }
+
   var due = List<Warning>()
   for outer in 0..layers.size {
     for inner in 0..outer {
@@ -122,7 +125,11 @@ pub fn with_clear_under(layers: [Bar], outer: Int) -> List<Bar> {
 }
 
 // The wall with `bar` on its outside.
-pub fn with_layer(layers: [Bar], bar: Bar) -> List<Bar> { layers + [bar] }
+pub fn with_layer(layers: [Bar], bar: Bar) -> List<Bar> {
+  claim result.size == layers.size + 1 and result[..layers.size] == layers and result.last() == bar
+
+  layers + [bar]
+}
 
 // Something that's worth knowing about two bars in the wall, and falls short of a warning.
 pub type Remark = kept_apart(Bar, Bar) | moved_differently(Bar, Bar)
