@@ -1,0 +1,233 @@
+// The proofs stop at the rules. This checks that the page hands them the right wall, slips, ticks
+// and search and shows their answers, against a plain model that shares only the stock and the
+// shoebox.
+import json
+import random { Rng }
+import test_tabs { BrowserTab, css, wait }
+import time
+import ./bars { Bar }
+import ./helpers { bars_shown, layers_shown, notices, open_with }
+import ./shoebox { studio_slips }
+import ./slips { Slip }
+
+with test_tabs
+
+// With few colors, the steps often meet the same pair. These meet in every way there is.
+table Color  | bar: Bar {
+  canary     | :canary
+  kingfisher | :kingfisher
+  delft      | :delft
+  moonlight  | :moonlight
+  clear      | :clear
+}
+
+type Column = quiet | moves_alike | darkens | cracked | untried
+
+data Firing { one: Color, other: Color, moved_alike: Bool, darkened: Bool, cracked: Bool }
+  where one != other
+
+// A number picks one of the layers, stains or lines that the page has then.
+type Step =
+  | pin(Color)
+  | remove(u8)
+  | put_clear(u8)
+  | undo
+  | tick(u8, Column)
+  | toggle_search
+  | file_in_another_tab(Firing)
+
+// `against` is none for the whole wall.
+data Tick { against: Bar?, column: Column }
+
+data Model {
+  layers: List<Bar> = [],
+  earlier: List<List<Bar>> = [],
+  own: List<Slip> = [],
+  ticks: List<Tick> = [],
+  search: Text = "",
+}
+
+fn Model.change_wall(edit self, take layers: List<Bar>) {
+  @earlier.push(replace(edit @layers, layers))
+}
+
+fn Model.says(self, column: Column, one: Bar, other: Bar, touch: Bool) -> Bool {
+  slips = slips_for(studio_slips, one, other) + slips_for(@own, one, other)
+  match column {
+    :quiet => not slips.is_empty() and not slips.any(it => it.cracked or (touch and it.darkened))
+    :moves_alike => not slips.is_empty() and slips.all(it => it.moved_alike)
+    :darkens => touch and slips.any(it => it.darkened)
+    :cracked => slips.any(it => it.cracked)
+    :untried => slips.is_empty()
+  }
+}
+
+fn slips_for(slips: [Slip], one: Bar, other: Bar) -> List<Slip> {
+  slips.filter(it => (it.first, it.second) == (one, other) or (it.first, it.second) == (other, one))
+}
+
+fn Model.lines(self) -> List<Bar?> {
+  var lines: List<Bar?> = [none]
+  for bar in @layers {
+    if not lines.has(bar) { lines.push(bar) }
+  }
+
+  // One color has only the whole wall's line, and an empty wall has none.
+  if lines.size <= 2 { _ = lines.pop() }
+  lines
+}
+
+fn Model.ticks_with(self, tick: Tick) -> List<Tick> {
+  others = @ticks.filter(
+    it => it.against != tick.against or (it.column == :moves_alike) != (tick.column == :moves_alike)
+  )
+  others + [tick]
+}
+
+fn Model.picks(self, tick: Tick, bar: Bar) -> Bool {
+  if @layers.has(bar) { return false }
+  answers = @layers
+    .filter(pinned => tick.against is none or tick.against == pinned)
+    .map(pinned => @says(tick.column, pinned, bar, @layers.last() == pinned))
+  if tick.column is :quiet | :moves_alike { not answers.has(false) } else { answers.has(true) }
+}
+
+fn Model.listed(self, ticks: [Tick]) -> List<Bar> {
+  Bar.all.filter(
+    bar => bar.title.lower_ascii().contains(@search) and ticks.all(it => @picks(it, bar))
+  )
+}
+
+fn Model.notices(self) -> List<Text> {
+  var due = List<Text>()
+  for at, outer in @layers {
+    for under, inner in @layers[..at] {
+      if inner == outer { continue }
+      for (column, words) in [
+        (Column.cracked, "cracked in testing"),
+        (Column.darkens, "darken where they touch"),
+        (Column.untried, "have never been tried together"),
+      ] {
+        if @says(column, inner, outer, under + 1 == at) {
+          due.push("{inner.title} and {outer.title} {words}.")
+        }
+      }
+    }
+  }
+
+  if due.is_empty() and @lines().size > 1 { ["This wall sits quietly."] } else { due }
+}
+
+fn take_step(tab: BrowserTab, edit model: Model, step: Step) {
+  layers = copy model.layers
+  match step {
+    :pin(color) => if layers.last() != color.bar {
+      tab.click("Pin {color.bar.title}")
+      model.change_wall(layers + [color.bar])
+    }
+    :remove(number) => if not layers.is_empty() {
+      at = number % layers.size
+      tab.click("Remove layer {at + 1}, {layers[at].title}")
+      model.change_wall(layers[..at] + layers[at + 1..])
+    }
+    :put_clear(number) => {
+      var stains = List<Int>()
+      for at in 1..layers.size {
+        if model.says(:darkens, layers[at - 1], layers[at], true)
+            and not layers[at - 1..=at].has(:clear) {
+          stains.push(at)
+        }
+      }
+
+      if stains.is_empty() { return }
+      at = stains[number % stains.size]
+      tab.click("Put clear between layers {at} and {at + 1}")
+      model.change_wall(layers[..at] + [Bar.clear] + layers[at..])
+    }
+    :undo => {
+      model.layers = model.earlier.pop() else return
+      tab.click("Undo")
+    }
+    :tick(number, column) => if not layers.is_empty() {
+      line = number % model.lines().size
+      tab.click(css(".line:nth-child({line + 2}) .tone-{column.name} input"))
+      tick = Tick { against: model.lines()[line], column }
+      model.ticks = if model.ticks.has(tick) {
+        model.ticks.filter(it => it != tick)
+      } else {
+        model.ticks_with(tick)
+      }
+    }
+    :toggle_search => {
+      model.search = if model.search.is_empty() { "l" } else { "" }
+      tab.type("Find a bar by name", model.search)
+    }
+    :file_in_another_tab(Firing { one, other, moved_alike, darkened, cracked }) => {
+      day = time.Date { year: 2026, month: 6, day: 5 }
+      model.own.push(Slip {
+        first: one.bar,
+        second: other.bar,
+        day,
+        moved_alike,
+        darkened,
+        cracked,
+      })
+
+      tab.store(:unsent, "slips", "\{\"slips\":{json.encode(model.own)}}")
+    }
+  }
+
+  lines = model.lines()
+  model.ticks.retain(it => lines.has(it.against))
+}
+
+fn expect_agreement(steps: [Step]) {
+  tab = open_with([])
+  var model = Model {}
+  for step in [Step.pin(:canary), :pin(:kingfisher)] + steps {
+    // A bar can only be pinned while its card is showing.
+    if step is :pin(color) and not model.listed(model.ticks).has(color.bar) {
+      tab.click("Show all")
+      model = Model { ..model, ticks: [], search: "" }
+    }
+
+    take_step(tab, edit model, step)
+    wait(1s)  // Otherwise the next click may be taken for half of a double one.
+    expect layers_shown(tab) == model.layers.map(bar => "{bar.title}")
+    expect notices(tab).sorted() == model.notices().sorted()
+    expect bars_shown(tab) == model.listed(model.ticks).map(bar => "{bar.title}")
+    expect tab.texts(css(".cell .count")) == model.lines().flat_map(
+      against => Column.all.map(
+        column => "{model.listed(model.ticks_with(Tick { against, column })).size}"
+      )
+    )
+  }
+}
+
+fn random_step(edit rng: Rng) -> Step {
+  number = u8(rng.below(256))
+  one = Color.all[rng.below(Color.all.size)]
+  other = Color.all.filter(it => it != one)[rng.below(Color.all.size - 1)]
+  match rng.below(13) {
+    0..=2 => :pin(one)
+    3 => :remove(number)
+    4 | 5 => :put_clear(number)
+    6 => :undo
+    7..=9 => :tick(number, Column.all[rng.below(Column.all.size)])
+    10 => :toggle_search
+    else => :file_in_another_tab(Firing {
+      one,
+      other,
+      moved_alike: rng.below(2) == 0,
+      darkened: rng.below(2) == 0,
+      cracked: rng.below(4) == 0,
+    })
+  }
+}
+
+// Generated steps would open Chromium 200 times, so these are a few long walks instead.
+test "the page agrees with a plain model after every step" {
+  set_time_limit(120s)
+  var rng = random.new(each(1, 2, 3, 4))
+  expect_agreement(List.filled_by(25, _ => random_step(edit rng)))
+}
