@@ -40,3 +40,11 @@ test "a slip can be filed from the wall's drawer" {
   tab.click("File the slip")
   expect notices(tab) == ["This wall sits quietly."]
 }
+
+test "the dock counts every warning, and takes the color of the worst" {
+  tab = open_with(["Kingfisher", "Canary", "Delft"])
+  warning_count = notices(tab).size
+  tab.resize(360, 740)
+  wait(1s)
+  expect tab.texts(css(".alarm.tone-cracked")) == ["{warning_count} warnings"]
+}

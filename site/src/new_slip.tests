@@ -1,4 +1,4 @@
-import test_tabs { css }
+import test_tabs { css, role }
 import ./helpers { count_beside, notices, open_with }
 
 with test_tabs
@@ -85,6 +85,7 @@ test "a slip that couldn't be saved isn't said to be filed" {
   tab.click("Record a test of layers 1 and 2")
   tab.click("File the slip")
   expect not tab.is_visible("Filed the slip for Canary and Moonlight.")
+  expect tab.has_text(role(:alert), "couldn't be saved")
 }
 
 test "a slip keeps the day and the boxes that she filled in" {

@@ -231,3 +231,9 @@ test "the page agrees with a plain model after every step" {
   var rng = random.new(each(1, 2, 3, 4))
   expect_agreement(List.filled_by(25, _ => random_step(edit rng)))
 }
+
+test "the page agrees with it on clear at each of three seams that darken" {
+  expect_agreement([
+    :pin(:canary), :pin(:kingfisher), :put_clear(2), :undo, :put_clear(1), :put_clear(0),
+  ])
+}

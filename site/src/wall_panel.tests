@@ -36,6 +36,16 @@ test "moving a layer changes what touches" {
   expect notices(tab) == ["This wall sits quietly."]
 }
 
+test "a layer that's moved past two others leaves them in order" {
+  tab = open_with(["Canary", "Clear", "Kingfisher"])
+  tab.press_in(css(".layers li:first-child button:not(.layer *)"), "space")
+  tab.press("down")
+  tab.press("down")
+  tab.press("space")
+  expect layers_shown(tab) == ["Clear", "Kingfisher", "Canary"]
+  expect notices(tab) == ["Kingfisher and Canary darken where they touch."]
+}
+
 test "a bar can be pinned again, but not on top of itself" {
   tab = open_with(["Canary"])
   expect tab.is_disabled("Pin Canary")
