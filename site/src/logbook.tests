@@ -116,3 +116,8 @@ test "slips that an earlier version set aside count again, and can be thrown awa
   tab.click("Open Primrose")
   expect tab.texts(css(".partner b")) == ["Lapis"]
 }
+
+test "a crack that's saved under a damaged name raises the alert" {
+  tab = open_with_saved(listing([crack]).replace(each("cracked", "slips"), "xxxxx"))
+  expect notices(tab) != ["This wall sits quietly."] and alerts(tab).size == 1
+}
