@@ -1,4 +1,5 @@
 import time
+import ./bars { Bar }
 
 const crack_text = `{"first":"canary","second":"cobalt","day":"2026-06-05","cracked":true}`
 
@@ -40,4 +41,24 @@ test "a slip that another version of the page couldn't read counts again" {
 test "any slips read back as they were saved" (slips: List<Slip>) {
   saved = SavedSlips { slips }
   expect SavedSlips.from_text(json.encode(saved)) == saved
+}
+
+// Every way to lose the byte at `at`: by a cut, a gap, or another in its place.
+fn damaged_at(text: Str, at: Int) -> List<Text> {
+  (before, after) = (text.bytes[..at], text.bytes[at + 1..])
+  marks = ["", "x", " ", ",", `"`, `\`, `{`, `}`, "]"]
+  [before.utf8_lossy()] + marks.map(mark => concat([before, mark, after]).utf8_lossy())
+}
+
+fn outcomes(slips: [Slip]) -> List<(Bar, Bar, Bool, Bool, Bool)> {
+  slips.map(it => (it.first, it.second, it.moved_alike, it.darkened, it.cracked))
+}
+
+test "unless damage is reported, every pair's outcome is as she recorded it" (slip: Slip, at: u16) {
+  slips = [slip, crack]
+  text = json.encode(SavedSlips { slips })
+  for damaged in damaged_at(text, at % text.size) + [text.replace(":true", ":null")] {
+    saved = SavedSlips.from_text(damaged)
+    expect not saved.unreadable.is_empty() or outcomes(saved.slips) == outcomes(slips)
+  }
 }
