@@ -16,6 +16,8 @@ test "an entry that isn't a slip is kept, and so are the slips on both sides of 
     `{"first":"canary","second":"canary","day":"2026-06-05"}`,
     `{"first":"canary","second":"lapis","day":"2026-02-30"}`,
     `{"first":"canary","second":"lapis","day":"2026-06-05","cracked":"yes"}`,
+    `{"first":"canary","second":"lapis","day":"2026-06-05","cracked":null}`,
+    `{"first":"canary","second":"lapis","day":"2026-06-05","crazed":true}`,
     `{"first":"canary"}`,
     `null`,
     `[7]`,
@@ -36,6 +38,11 @@ test "text that isn't a list of slips is kept whole" {
 test "a slip that another version of the page couldn't read counts again" {
   expect SavedSlips.from_text(json.encode(SavedSlips { unreadable: [crack_text] }))
     == SavedSlips { slips: [crack] }
+}
+
+test "a slip that has all its answers counts, though another version added to it" {
+  text = json.encode(SavedSlips { slips: [crack] }).replace(`"note"`, `"kiln":2,"note"`)
+  expect SavedSlips.from_text(text) == SavedSlips { slips: [crack] }
 }
 
 test "any slips read back as they were saved" (slips: List<Slip>) {
