@@ -121,3 +121,9 @@ test "a crack that's saved under a damaged name raises the alert" {
   tab = open_with_saved(listing([crack]).replace(each("cracked", "slips"), "xxxxx"))
   expect notices(tab) != ["This wall sits quietly."] and alerts(tab).size == 1
 }
+
+test "a crack still counts when the saved text is cut short after it" {
+  as_filed = crack.replace("true", `true,"moved_alike":false,"darkened":false,"note":""`)
+  tab = open_with_saved(listing([as_filed, as_filed]).first_bytes(160))
+  expect notices(tab) == [crack_warning] and alerts(tab).size == 1
+}
