@@ -69,3 +69,16 @@ test "unless damage is reported, every pair's outcome is as she recorded it" (sl
     expect not saved.unreadable.is_empty() or outcomes(saved.slips) == outcomes(slips)
   }
 }
+
+test "damage costs only the slip that it touches, and makes none up" (slip: Slip, at: u16) {
+  // A note may look like a slip, or like the end of one.
+  slips = [Slip { ..crack, note: `"}, {\` + crack_text + `{` }, slip, crack]
+  text = json.encode(SavedSlips { slips })
+  for damaged in damaged_at(text, at % text.size) {
+    saved = SavedSlips.from_text(damaged)
+    expect slips.all(it => saved.slips.has(it) or not damaged.contains(json.encode(it)))
+    var recorded = outcomes(slips)
+    for outcome in outcomes(saved.slips) { expect remove_one(edit recorded, outcome) }
+    expect SavedSlips.from_text(json.encode(saved)) == saved
+  }
+}
