@@ -16,8 +16,7 @@ Envelope is Json
 data Answers { moved_alike: Bool, darkened: Bool, cracked: Bool, note: Text }
 Answers is Json
 
-// Text that can't even be split into slips counts as one entry. What couldn't be read before is
-// tried again, since this version of the page may know its bars.
+// What couldn't be read before is tried again, since this version of the page may know its bars.
 pub fn SavedSlips.from_text(text: Str) -> SavedSlips {
   claim every saved: SavedSlips {
     if saved.unreadable.is_empty() and json.spells(text, saved) { result == saved }
@@ -25,9 +24,49 @@ pub fn SavedSlips.from_text(text: Str) -> SavedSlips {
 
   if read_strictly<SavedSlips>(text) is some(whole) and whole.unreadable.is_empty() { return whole }
 
-  envelope = read_strictly<Envelope>(text) else return read_each([text])
-  read_each(envelope.slips.map(entry => entry.json()) + envelope.unreadable)
+  envelope = read_strictly<Envelope>(text) else return read_each(salvage(text))
+  read_each((envelope.slips.map(entry => entry.json()) + envelope.unreadable).flat_map(salvage))
 }
+
+// Splits text, which needn't be JSON, into the whole slips in it and one entry for all the rest.
+// That has "…" in place of each slip.
+fn salvage(text: Str) -> List<Text> {
+  if read_slip(text) is not none { return [text] }
+  var entries = List<Text>(), rest = "", done = 0
+  for start, byte in text.bytes {
+    if byte != '{' or start < done { continue }
+    object = leading_object(text[start..]) else continue
+
+    // A stray brace could end a slip before its "cracked".
+    if has_every_answer(object) and read_slip(object) is not none {
+      entries.push(object)
+      rest.add("{text[done..start]}…")
+      done = start + object.size
+    }
+  }
+
+  entries.push(rest + text[done..])
+  entries
+}
+
+// From the brace that `text` starts with to the one that closes it. A slip has no object inside it.
+fn leading_object(text: Str) -> Str? {
+  var is_quoted = false, is_escaped = false
+  for at in 1..text.size {
+    match text[at] {
+      _ if is_escaped => is_escaped = false
+      '\\' => is_escaped = true
+      '"' => is_quoted = not is_quoted
+      '{' if not is_quoted => return none
+      '}' if not is_quoted => return text[..=at]
+      else => {}
+    }
+  }
+
+  none
+}
+
+fn has_every_answer(entry: Str) -> Bool { json.try_decode<Answers>(entry) is not none }
 
 fn read_strictly<T: Json + Owned>(text: Str) -> T? {
   json.decode_strict<T>(text) catch _ { return none }
@@ -43,8 +82,7 @@ fn read_slip(entry: Str) -> Slip? {
   claim every slip: Slip { (result == slip) == records(entry, slip) }
 
   slip = try json.try_decode<Slip>(entry)
-  is_complete = json.try_decode<Answers>(entry) is not none
-  if is_complete or read_strictly<Slip>(entry) == slip { slip } else { none }
+  if has_every_answer(entry) or read_strictly<Slip>(entry) == slip { slip } else { none }
 }
 
 fn read_each(entries: [Text]) -> SavedSlips {

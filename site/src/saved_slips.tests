@@ -45,6 +45,13 @@ test "a slip that has all its answers counts, though another version added to it
   expect SavedSlips.from_text(text) == SavedSlips { slips: [crack] }
 }
 
+test "a whole slip counts in damaged text, even if that was kept earlier, and the rest is shown" {
+  cut_short = `{"slips":[` + json.encode(crack) + `,{"first":"lap`
+  text = each(cut_short, json.encode(SavedSlips { unreadable: [cut_short] }))
+  expect SavedSlips.from_text(text)
+    == SavedSlips { slips: [crack], unreadable: [`{"slips":[…,{"first":"lap`] }
+}
+
 test "any slips read back as they were saved" (slips: List<Slip>) {
   saved = SavedSlips { slips }
   expect SavedSlips.from_text(json.encode(saved)) == saved
