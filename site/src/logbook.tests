@@ -127,3 +127,10 @@ test "a crack still counts when the saved text is cut short after it" {
   tab = open_with_saved(listing([as_filed, as_filed]).first_bytes(160))
   expect notices(tab) == [crack_warning] and alerts(tab).size == 1
 }
+
+test "a form doesn't say that a bar sits quietly while its crack can't be read" {
+  tab = open_with_saved(listing([crack.replace("2026-06-05", "last June")]))
+  tab.click("Remove layer 2, Harbor Cobalt")
+  tab.click("Open Harbor Cobalt")
+  expect tab.texts(css("dialog .tags li")) == ["Quiet by readable slips", "Alike by readable slips"]
+}
