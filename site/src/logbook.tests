@@ -134,3 +134,25 @@ test "a form doesn't say that a bar sits quietly while its crack can't be read" 
   tab.click("Open Harbor Cobalt")
   expect tab.texts(css("dialog .tags li")) == ["Quiet by readable slips", "Alike by readable slips"]
 }
+
+fn plain_praise(tab: BrowserTab) -> List<Str> {
+  shown = tab.screen().lower_ascii()
+  ["sits quietly", "moves alike"].filter(
+    words => shown.contains(words) or tab.count(css("[aria-label*=\"{words}\" i]")) > 0
+  )
+}
+
+test "anywhere on the page, there's plain praise just while every slip can be read" {
+  set_time_limit(120s)
+  tab = open_with(["Canary", "Clear"])
+  tab.resize(each(1280, 360), 800)
+  for address in ["/", "/?bar=cobalt", "/?bar=canary"] {
+    tab.visit(address)
+    tab.store(:unsent, "slips", listing([unknown_bar]))
+    wait(1s)
+    expect plain_praise(tab) == []
+    tab.store(:unsent, "slips", listing([]))
+    wait(1s)
+    expect plain_praise(tab) == ["sits quietly", "moves alike"]
+  }
+}
