@@ -3,6 +3,7 @@
 import ./browsing
 import ./facet_boxes { FacetBox }
 import ./facets { Behavior, Facet, Subject, subjects }
+import ./logbook
 import ./marks { BehaviorIcon, Dot }
 import ./piece
 
@@ -17,7 +18,7 @@ pub view BehaviorFacets() {
         <span class="typed subject">"As layer {piece.layers.size + 1}, against…"</span>
         for behavior in Behavior.all {
           <span class="heading tone-{behavior.name}">
-            <BehaviorIcon behavior={behavior}/>{behavior.label}
+            <BehaviorIcon behavior={behavior}/>{logbook.label_for(behavior)}
           </span>
         }
       </div>
@@ -53,6 +54,6 @@ view Cell(subject: Subject, name: Str, behavior: Behavior) {
   live facet = Facet.against(subject, behavior)
 
   <div class="cell tone-{behavior.name}">
-    <FacetBox facet={@facet} name="{name}: {behavior.label}"/>
+    <FacetBox facet={@facet} name="{name}: {logbook.label_for(behavior)}"/>
   </div>
 }

@@ -1,6 +1,7 @@
 // All the slips there are: the studio's, and those that she has written in this browser.
 import storage
 import widgets/toasts
+import ./facets { Behavior }
 import ./saved_slips { SavedSlips, remove_one }
 import ./shoebox { studio_slips }
 import ./slips { Slip }
@@ -17,6 +18,15 @@ fn read_saved(text: Str) -> SavedSlips? { SavedSlips.from_text(text) }
 
 pub live slips = studio_slips + @set_aside.value.slips + @saved.value.slips
 pub live unreadable = @set_aside.value.unreadable + @saved.value.unreadable
+
+// A slip that can't be read may contradict any praise.
+pub fn label_for(behavior: Behavior) -> Text {
+  match behavior {
+    :quiet if not @unreadable.is_empty() => "Quiet by readable slips"
+    :moves_alike if not @unreadable.is_empty() => "Alike by readable slips"
+    else => behavior.label
+  }
+}
 
 pub fn is_her_own(position: Int) -> Bool { position >= studio_slips.size }
 

@@ -2,6 +2,7 @@
 import icons { Icon }
 import ./bars { Bar }
 import ./facets { Behavior, Candidate }
+import ./logbook
 import ./marks { BehaviorIcon }
 
 const worst_first: List<Behavior> = [:cracked, :darkens, :untried, :quiet, :moves_alike]
@@ -27,7 +28,7 @@ fn wording(candidate: Candidate, behavior: Behavior) -> Text {
     :cracked => "Cracked with {names}"
     :darkens => "Darkens on {names}"
     :untried => "Never tried with {names}"
-    :quiet | :moves_alike => behavior.label
+    :quiet | :moves_alike => logbook.label_for(behavior)
   }
 }
 
