@@ -85,6 +85,14 @@ test "a saved wall that can't be read leaves an empty one that works" {
   expect layers_shown(tab) == ["Lapis"]
 }
 
+test "a saved layer that can't be read raises an alert, and costs no other layer" {
+  tab = open_tab("/")
+  tab.store(:local, "wall", `{"layers":["canary","unobtainium","delft"]}`)
+  tab.reload()
+  expect layers_shown(tab) == ["Canary", "Delft"]
+  expect tab.texts(css("[role=alert] strong")) == ["Part of the saved wall can’t be read."]
+}
+
 test "a double click removes one layer, and not the one that takes its place" {
   tab = open_with(["Canary", "Lapis", "Delft"])
   tab.double_click("Remove layer 1, Canary")
