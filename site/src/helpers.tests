@@ -16,3 +16,10 @@ pub fn open_with(layers: [Str]) -> BrowserTab {
 pub fn layers_shown(tab: BrowserTab) -> List<Text> { tab.texts(css(".layer-name")) }
 
 pub fn notices(tab: BrowserTab) -> List<Text> { tab.texts(css(".notice strong")) }
+
+// Every way to lose the byte at `at`: by a cut, a gap, or another in its place.
+pub fn damaged_at(text: Str, at: Int) -> List<Text> {
+  (before, after) = (text.bytes[..at], text.bytes[at + 1..])
+  marks = ["", "x", " ", ",", `"`, `\`, `{`, `}`, "]"]
+  [before.utf8_lossy()] + marks.map(mark => concat([before, mark, after]).utf8_lossy())
+}

@@ -1,16 +1,15 @@
 // The wall of the piece that she's planning. It's kept in the browser, and changes can be undone.
-import json { Json }
 import storage
 import extra/undo
 import ./bars { Bar }
 import ./logbook
+import ./saved_wall { SavedWall }
 import ./wall
 
-data SavedWall { layers: List<Bar> = [] }
-SavedWall is Json
-
 var history = undo.History<List<Bar>>.new()
-live saved = storage.slot("wall", SavedWall {}, on.outside_change: @history.clear())
+live saved = storage.slot("wall", SavedWall {}, from_text: read_saved, on.outside_change: @history.clear())
+
+fn read_saved(text: Str) -> SavedWall? { SavedWall.from_text(text) }
 
 pub live layers = @saved.value.layers
 pub live warnings = wall.warnings(logbook.slips, @layers)

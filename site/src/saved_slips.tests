@@ -1,5 +1,6 @@
 import time
 import ./bars { Bar }
+import ./helpers { damaged_at }
 
 const crack_text = `{"first":"canary","second":"cobalt","day":"2026-06-05","cracked":true}`
 
@@ -55,13 +56,6 @@ test "a whole slip counts in damaged text, even if that was kept earlier, and th
 test "any slips read back as they were saved" (slips: List<Slip>) {
   saved = SavedSlips { slips }
   expect SavedSlips.from_text(json.encode(saved)) == saved
-}
-
-// Every way to lose the byte at `at`: by a cut, a gap, or another in its place.
-fn damaged_at(text: Str, at: Int) -> List<Text> {
-  (before, after) = (text.bytes[..at], text.bytes[at + 1..])
-  marks = ["", "x", " ", ",", `"`, `\`, `{`, `}`, "]"]
-  [before.utf8_lossy()] + marks.map(mark => concat([before, mark, after]).utf8_lossy())
 }
 
 fn outcomes(slips: [Slip]) -> List<(Bar, Bar, Bool, Bool, Bool)> {
