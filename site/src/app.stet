@@ -5,8 +5,8 @@ import ./bars { Bar }
 import ./catalog { Catalog }
 import ./dock { Dock }
 import ./facet_boxes { TraitFacets }
+import ./storage_alerts { StorageAlerts }
 import ./swatch { SwatchGradients }
-import ./unreadable_slips { UnreadableSlips }
 import ./wall_panel { SlipForWarning, WallPanel }
 
 const three_columns = "(min-width: 66rem)"
@@ -24,7 +24,7 @@ view Page() {
   <div class="studio light">
     <SwatchGradients/>
     <Masthead/>
-    <UnreadableSlips/>
+    <StorageAlerts/>
     <main class.is-wide={@is_wide}>
       if @is_wide {
         <aside class="rail" aria-label="Traits"><TraitFacets/></aside>

@@ -9,9 +9,11 @@ import ./wall
 var history = undo.History<List<Bar>>.new()
 live saved = storage.slot("wall", SavedWall {}, from_text: read_saved, on.outside_change: @history.clear())
 
+// A slot starts afresh if its reader gives none, so this one never does.
 fn read_saved(text: Str) -> SavedWall? { SavedWall.from_text(text) }
 
 pub live layers = @saved.value.layers
+pub live unreadable = @saved.value.unreadable
 pub live warnings = wall.warnings(logbook.slips, @layers)
 pub live remarks = wall.remarks(logbook.slips, @layers)
 pub live can_undo = @history.can_undo()
@@ -42,11 +44,15 @@ pub fn start_over() { change_to([]) }
 
 pub fn undo_change() {
   var earlier = copy @layers
-  if @history.undo(edit earlier) { @saved.set(SavedWall { layers: earlier }) }
+  if @history.undo(edit earlier) { save(earlier) }
 }
 
 fn change_to(take next: List<Bar>) {
   if next == @layers { return }
   @history.record(@layers)
-  @saved.set(SavedWall { layers: next })
+  save(next)
 }
+
+fn save(take next: List<Bar>) { @saved.set(SavedWall { layers: next, unreadable: @unreadable }) }
+
+pub fn throw_away_unreadable() { @saved.change(it => it.unreadable = none) }

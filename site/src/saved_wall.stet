@@ -3,9 +3,17 @@
 import json { Json }
 import ./bars { Bar }
 
-pub data SavedWall { layers: List<Bar> = [] }
+// `unreadable` is saved text that may have held more layers. It stays until she throws it away.
+pub data SavedWall { layers: List<Bar> = [], unreadable: Text? = none }
 pub SavedWall is Json { is_saved = true }
 
+// Text that isn't a wall gives the bars that it names, in order.
 pub fn SavedWall.from_text(text: Str) -> SavedWall {
-  json.try_decode<SavedWall>(text) else SavedWall {}
+  claim every saved: SavedWall {
+    if json.spells(text, saved) { result == saved }
+  }
+
+  json.decode_strict<SavedWall>(text) catch _ {
+    SavedWall { layers: text.split('"').list().filter_map(Bar.from_name), unreadable: text }
+  }
 }

@@ -93,6 +93,19 @@ test "a saved layer that can't be read raises an alert, and costs no other layer
   expect tab.texts(css("[role=alert] strong")) == ["Part of the saved wall can’t be read."]
 }
 
+test "a wall that can't be read is shown until she throws it away, which leaves her layers" {
+  tab = open_tab("/")
+  tab.store(:local, "wall", `{"layers":["canary","del`)
+  tab.reload()
+  tab.click("Pin Lapis")
+  tab.reload()
+  tab.click("Show the wall that was saved")
+  expect tab.texts(css(".unreadable code")) == [`{"layers":["canary","del`]
+  tab.click("Throw away the unreadable wall")
+  tab.reload()
+  expect tab.count(css(".unreadable")) == 0 and layers_shown(tab) == ["Canary", "Lapis"]
+}
+
 test "a double click removes one layer, and not the one that takes its place" {
   tab = open_with(["Canary", "Lapis", "Delft"])
   tab.double_click("Remove layer 1, Canary")

@@ -1,0 +1,65 @@
+// The alerts about what's saved. One about text that can't be read shows that text, so that she can
+// make out what it said and enter it again.
+import ./logbook
+import ./piece
+
+pub view StorageAlerts() {
+  <UnreadableSlips/>
+  <UnreadableWall/>
+}
+
+view UnreadableSlips() {
+  if not logbook.unreadable.is_empty() {
+    <div class="unreadable tone-cracked">
+      <p role="alert">
+        <strong>
+          "{logbook.unreadable.size.with_noun("saved entry", "saved entries")} among your slips can’t be read."
+        </strong>
+        " The warnings and facets leave out what can’t be read, so they may miss a crack or a stain."
+      </p>
+      <details>
+        <summary>"Show what was saved"</summary>
+        <ul>
+          for position, entry in logbook.unreadable key (position, entry) {
+            <li>
+              <code>{entry}</code>
+              <button
+                class="small"
+                aria-label="Throw away unreadable entry {position + 1}"
+                on.click={logbook.throw_away_unreadable(entry)}
+              >
+                "Throw away"
+              </button>
+            </li>
+          }
+        </ul>
+      </details>
+    </div>
+  }
+}
+
+view UnreadableWall() {
+  if piece.unreadable is some(text) {
+    <div class="unreadable tone-cracked">
+      <p role="alert">
+        <strong>"Part of the saved wall can’t be read."</strong>
+        " Layers may be missing, and their warnings with them."
+      </p>
+      <details>
+        <summary>"Show the wall that was saved"</summary>
+        <ul>
+          <li>
+            <code>{text}</code>
+            <button
+              class="small"
+              aria-label="Throw away the unreadable wall"
+              on.click={piece.throw_away_unreadable()}
+            >
+              "Throw away"
+            </button>
+          </li>
+        </ul>
+      </details>
+    </div>
+  }
+}
