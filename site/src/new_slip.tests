@@ -99,3 +99,12 @@ test "a slip keeps the day and the boxes that she filled in" {
   expect tab.texts(css(".past td:nth-child(2)")) == ["Jun 5, 2026"]
   expect tab.texts(css("dialog .tags li")) == ["Sits quietly", "Moves alike"]
 }
+
+test "Back doesn't lose a slip that's half written" {
+  tab = open_with([])
+  tab.click("Open Primrose")
+  tab.click("Record a test")
+  tab.type("Anything to remember", "Pinged after nine days.")
+  tab.back()
+  expect tab.value("Anything to remember") == "Pinged after nine days."
+}
