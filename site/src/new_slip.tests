@@ -1,4 +1,4 @@
-import test_tabs { css, role }
+import test_tabs { BrowserTab, css, role, wait }
 import ./helpers { count_beside, notices, open_with }
 
 with test_tabs
@@ -107,4 +107,69 @@ test "Back doesn't lose a slip that's half written" {
   tab.type("Anything to remember", "Pinged after nine days.")
   tab.back()
   expect tab.value("Anything to remember") == "Pinged after nine days."
+}
+
+type WayOut = escape | back | reload
+
+const question = "Throw away this half-written slip?"
+
+// Whether she was asked first. She says no where a test can, which it can't at a reload.
+fn is_asked_at(tab: BrowserTab, way: WayOut) -> Bool {
+  asked_before = tab.browser_messages().size
+  match way {
+    :escape => tab.press("escape")
+    :back => tab.back()
+    :reload => tab.reload()
+  }
+
+  wait(1s)
+  if not tab.is_visible(question) { return tab.browser_messages().size > asked_before }
+  tab.click("Keep writing")
+  true
+}
+
+test "whatever she has entered on a slip, every way out asks first" {
+  set_time_limit(120s)
+
+  // A box has no text to type.
+  entries = [
+    ("Melted with", "Lapis"),
+    ("Fired on", "2026-06-05"),
+    ("They moved alike", ""),
+    ("They darkened where they touched", ""),
+    ("It cracked", ""),
+    ("Anything to remember", "Ping."),
+  ]
+
+  tab = open_with([])
+  for (field, text) in entries {
+    tab.click("Open Primrose")
+    tab.click("Record a test")
+    expect tab.count(css(".new-slip :is(input, select, textarea)")) == entries.size
+    if text.is_empty() { tab.click(field) } else { tab.type(field, text) }
+    for way in WayOut.all {
+      expect tab.count(css(".new-slip")) == 1
+      expect (field, way, is_asked_at(tab, way)) == (field, way, true)
+    }
+
+    tab.click("Close the form")
+  }
+}
+
+test "no way out asks about a slip that's blank or filed" {
+  set_time_limit(120s)
+  tab = open_with([])
+  for way in WayOut.all {
+    for is_filed in [false, true] {
+      tab.visit("/")
+      tab.click("Open Primrose")
+      tab.click("Record a test")
+      if is_filed {
+        tab.type("Melted with", "Lapis")
+        tab.click("File the slip")
+      }
+
+      expect not is_asked_at(tab, way) and tab.count(css(".new-slip")) == 0
+    }
+  }
 }
