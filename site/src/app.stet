@@ -1,3 +1,4 @@
+import widgets/dialog
 import widgets/toasts
 import ./bar_form { BarForm }
 import ./opened
@@ -38,6 +39,7 @@ view Page() {
     </main>
     if opened.bar is some(bar) { <BarForm key={bar.name} bar={bar}/> }
     <SlipForWarning/>
+    <dialog.ConfirmDialog/>
     <toasts.ToastList/>
   </div>
 }

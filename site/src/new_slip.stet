@@ -1,20 +1,49 @@
 // A blank slip, for a test that she has fired herself.
 import locale
+import router
 import widgets/dialog
 import ./bars { Bar }
 import ./logbook
 import ./marks { SlipTile }
 import ./slips { Slip }
 
+const parting_question = "Throw away this half-written slip?"
+
 // This is an AlertDialog so that a stray click outside doesn't lose what she has written.
 pub view NewSlip(bar: Bar, suggested: Bar? = none, on.close) {
   var today = locale.local_date(Clock.now())
-  var day = locale.local_date(Clock.now())
+  var day = @today
   var partner = suggested
   var moved_alike = false
   var darkened = false
   var cracked = false
   var note = ""
+  live is_begun = @partner != suggested
+    or @day != @today
+    or @moved_alike
+    or @darkened
+    or @cracked
+    or not @note.is_blank()
+
+  task guard_what_is_written {
+    run while @is_begun
+
+    await router.ask_before_leaving(parting_question)
+  }
+
+  // Escape is easily pressed once too often, as in closing the list of bars.
+  action ask_to_close() {
+    skip if running
+
+    may_close = not @is_begun
+      or await dialog.confirm(
+        parting_question,
+        accept: "Throw it away",
+        decline: "Keep writing",
+        is_destructive: true,
+      )
+    if may_close { await on.close() }
+  }
 
   fn submit() {
     second = @partner else return
@@ -32,7 +61,7 @@ pub view NewSlip(bar: Bar, suggested: Bar? = none, on.close) {
     on.close()
   }
 
-  <dialog.AlertDialog class="new-slip" aria-label="New test slip" on.close={on.close()}>
+  <dialog.AlertDialog class="new-slip" aria-label="New test slip" on.close={ask_to_close()}>
     <form on.submit={submit()}>
       <header>
         <div>

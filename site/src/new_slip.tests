@@ -173,3 +173,15 @@ test "no way out asks about a slip that's blank or filed" {
     }
   }
 }
+
+test "no number of Escapes loses a slip, until she says to throw it away" {
+  tab = open_with([])
+  tab.click("Open Primrose")
+  tab.click("Record a test")
+  tab.click("It cracked")
+  for _ in 0..4 { tab.press("escape") }
+  expect tab.is_checked("It cracked")
+  tab.press("escape")
+  tab.click("Throw it away")
+  expect tab.count(css(".new-slip")) == 0 and tab.is_visible("Past pairings (0)")
+}
