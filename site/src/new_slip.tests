@@ -185,3 +185,13 @@ test "no number of Escapes loses a slip, until she says to throw it away" {
   tab.click("Throw it away")
   expect tab.count(css(".new-slip")) == 0 and tab.is_visible("Past pairings (0)")
 }
+
+test "the browser asks before a reload loses a slip that couldn't be saved" {
+  tab = open_with(["Canary", "Moonlight"])
+  tab.set_storage_full(true)
+  tab.click("Record a test of layers 1 and 2")
+  tab.click("It cracked")
+  tab.click("File the slip")
+  tab.reload()
+  expect tab.browser_messages() == ["Leave site?"]
+}
