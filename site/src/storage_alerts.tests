@@ -1,0 +1,36 @@
+import test_tabs { BrowserTab, css, open_tab }
+import ./helpers { layers_shown, notices }
+
+with test_tabs
+
+// The clicks that make each kind of change to what's saved.
+const changes: List<List<Text>> = [
+  ["Pin Lapis"],
+  ["Start over"],
+  ["Record a test of layers 1 and 2", "It cracked", "File the slip"],
+  ["Show what was saved", "Throw away unreadable entry 1"],
+  ["Show what was saved", "Throw away unreadable entry 2"],
+]
+
+fn her_work(tab: BrowserTab) -> List<Text> {
+  layers_shown(tab) + notices(tab) + tab.texts(css(".unreadable strong"))
+}
+
+test "a change that couldn't be saved is either saved later, or lost only once she's been asked" {
+  clicks = changes[each(0..changes.size)]
+  stays_full = each(true, false)
+  tab = open_tab("/")
+  tab.store(:local, "wall", `{"layers":["canary","moonlight"]}`)
+  tab.store(:unsent, "slips.unread", "7")
+  tab.store(:unsent, "slips", "8")
+  tab.reload()
+  tab.set_storage_full(true)
+  for target in clicks { tab.click(target) }
+  made = her_work(tab)
+
+  tab.set_storage_full(stays_full)
+  if tab.is_visible("Save again") { tab.click("Save again") }
+  tab.reload()
+  expect (her_work(tab) != made, tab.browser_messages().has("Leave site?"))
+    == (stays_full, stays_full)
+}
