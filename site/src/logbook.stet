@@ -18,6 +18,7 @@ fn read_saved(text: Str) -> SavedSlips? { SavedSlips.from_text(text) }
 
 pub live slips = studio_slips + @set_aside.value.slips + @saved.value.slips
 pub live unreadable = @set_aside.value.unreadable + @saved.value.unreadable
+pub live is_unsaved = @saved.has_failed or @set_aside.has_failed
 
 // A slip that can't be read may contradict any praise.
 pub fn label_for(behavior: Behavior) -> Text {
@@ -57,6 +58,12 @@ pub action throw_away_unreadable(entry: Text) {
   if await toasts.show_with_button("Threw away the unreadable entry.", "Put it back") {
     @saved.change(it => it.unreadable.push(entry))
   }
+}
+
+// A slot's next save includes the changes that failed.
+pub fn save_again() {
+  if @saved.has_failed { @saved.change(_ => {}) }
+  if @set_aside.has_failed { @set_aside.change(_ => {}) }
 }
 
 fn names_on(slip: Slip) -> Text { "{slip.first.title} and {slip.second.title}" }

@@ -14,6 +14,7 @@ fn read_saved(text: Str) -> SavedWall? { SavedWall.from_text(text) }
 
 pub live layers = @saved.value.layers
 pub live unreadable = @saved.value.unreadable
+pub live is_unsaved = @saved.has_failed
 pub live warnings = wall.warnings(logbook.slips, @layers)
 pub live remarks = wall.remarks(logbook.slips, @layers)
 pub live can_undo = @history.can_undo()
@@ -54,5 +55,9 @@ fn change_to(take next: List<Bar>) {
 }
 
 fn save(take next: List<Bar>) { @saved.set(SavedWall { layers: next, unreadable: @unreadable }) }
+
+pub fn save_again() {
+  if @is_unsaved { save(@layers) }
+}
 
 pub fn throw_away_unreadable() { @saved.change(it => it.unreadable = none) }

@@ -1,4 +1,4 @@
-.unreadable { padding: 0.6rem 1.25rem; background: var(--wash); border-bottom: 1px solid var(--tone) }
+.unreadable, .unsaved { padding: 0.6rem 1.25rem; background: var(--wash); border-bottom: 1px solid var(--tone) }
 p { margin: 0 0 0.25rem }
 strong { color: var(--tone) }
 ul { display: grid; gap: 0.4rem; margin: 0.4rem 0 0; padding: 0 }

@@ -1,11 +1,36 @@
 // The alerts about what's saved. One about text that can't be read shows that text, so that she can
 // make out what it said and enter it again.
+import router
 import ./logbook
 import ./piece
 
 pub view StorageAlerts() {
+  if logbook.is_unsaved or piece.is_unsaved { <Unsaved/> }
   <UnreadableSlips/>
   <UnreadableWall/>
+}
+
+// The storage's own notice has announced the failure. This stays until the save works.
+view Unsaved() {
+  task guard_what_is_unsaved {
+    await router.ask_before_leaving("Your latest changes aren’t saved. Go on anyway?")
+  }
+
+  <div class="unsaved tone-cracked">
+    <p>
+      <strong>"Your latest changes aren’t saved."</strong>
+      " They’ll be lost when this tab is closed or reloaded."
+    </p>
+    <button
+      class="small"
+      on.click={
+        logbook.save_again()
+        piece.save_again()
+      }
+    >
+      "Save again"
+    </button>
+  </div>
 }
 
 view UnreadableSlips() {

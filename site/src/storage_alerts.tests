@@ -1,5 +1,5 @@
 import test_tabs { BrowserTab, css, open_tab }
-import ./helpers { layers_shown, notices }
+import ./helpers { layers_shown, notices, open_with }
 
 with test_tabs
 
@@ -33,4 +33,20 @@ test "a change that couldn't be saved is either saved later, or lost only once s
   tab.reload()
   expect (her_work(tab) != made, tab.browser_messages().has("Leave site?"))
     == (stays_full, stays_full)
+}
+
+test "saving again doesn't erase a slip that another tab has filed meanwhile" {
+  tab = open_with(["Canary", "Moonlight", "Primrose"])
+  tab.set_storage_full(true)
+  tab.click("Record a test of layers 1 and 2")
+  tab.click("File the slip")
+  tab.set_storage_full(false)
+  other = open_tab("/")
+  other.click("Record a test of layers 2 and 3")
+  other.click("It cracked")
+  other.click("File the slip")
+  tab.click("Save again")
+  other.reload()
+  expect notices(other).has("Moonlight and Primrose cracked in testing.")
+  expect tab.is_visible("Your latest changes aren’t saved.")
 }
