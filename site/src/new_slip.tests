@@ -195,3 +195,10 @@ test "the browser asks before a reload loses a slip that couldn't be saved" {
   tab.reload()
   expect tab.browser_messages() == ["Leave site?"]
 }
+
+test "Enter on the box for a crack doesn't file a slip that says there was none" {
+  tab = open_with(["Canary", "Moonlight"])
+  tab.click("Record a test of layers 1 and 2")
+  tab.press_in("It cracked", "enter")
+  expect notices(tab) == ["Canary and Moonlight have never been tried together."]
+}
