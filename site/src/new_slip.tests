@@ -202,3 +202,23 @@ test "Enter on the box for a crack doesn't file a slip that says there was none"
   tab.press_in("It cracked", "enter")
   expect notices(tab) == ["Canary and Moonlight have never been tried together."]
 }
+
+test "Enter files a slip from its note and from no field before it" {
+  tab = open_with(["Canary", "Moonlight"])
+  tab.click("Record a test of layers 1 and 2")
+  for field in ["Melted with", "Fired on"] {
+    tab.press_in(field, "enter")
+    expect (field, tab.stored(:unsent, "slips")) == (field, none)
+  }
+
+  for number in 1..=tab.count(css(".new-slip [type=checkbox]")) {
+    box = css(".new-slip label:nth-of-type({number}) [type=checkbox]")
+    tab.press_in(box, "enter")
+    expect tab.stored(:unsent, "slips") is none
+    tab.press_in(box, "space")
+    expect tab.is_checked(box)
+  }
+
+  tab.press_in("Anything to remember", "enter")
+  expect notices(tab).first() == "Canary and Moonlight cracked in testing."
+}
