@@ -74,7 +74,8 @@ pub view NewSlip(bar: Bar, suggested: Bar? = none, on.close) {
           cracked={@cracked}
         />
       </header>
-      <div class="pair">
+      // Enter here or on a box would file a clean test before she had said what happened.
+      <div class="pair" on.keydown.enter={event.prevent_default()}>
         <label>
           "Melted with"
           <select required value={edit @partner}>
@@ -88,7 +89,7 @@ pub view NewSlip(bar: Bar, suggested: Bar? = none, on.close) {
           "Fired on" <input type="date" required max={@today?.text()} value={edit @day}/>
         </label>
       </div>
-      <fieldset>
+      <fieldset on.keydown.enter={event.prevent_default()}>
         <legend>"What happened? A blank box means no."</legend>
         <label>
           <input type="checkbox" class="tick-box" checked={edit @moved_alike}/>"They moved alike"
