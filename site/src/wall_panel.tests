@@ -112,6 +112,13 @@ test "a double click removes one layer, and not the one that takes its place" {
   expect layers_shown(tab) == ["Lapis", "Delft"]
 }
 
+test "a double click removes one of two neighboring layers of the same bar" {
+  tab = open_with(["Canary", "Lapis", "Canary", "Delft"])
+  tab.click("Remove layer 2, Lapis")
+  tab.double_click("Remove layer 1, Canary")
+  expect layers_shown(tab) == ["Canary", "Delft"]
+}
+
 test "the wall remarks on colors that it keeps apart, unless they touch somewhere else" {
   tab = open_with(["Canary", "Clear", "Kingfisher"])
   expect tab.texts(css(".remark")) == ["The glass between Canary and Kingfisher keeps them clean."]
