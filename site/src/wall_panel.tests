@@ -1,3 +1,4 @@
+import json
 import test_tabs { css, open_tab, wait }
 import ./helpers { layers_shown, notices, open_with }
 
@@ -117,6 +118,30 @@ test "a double click removes one of two neighboring layers of the same bar" {
   tab.click("Remove layer 2, Lapis")
   tab.double_click("Remove layer 1, Canary")
   expect layers_shown(tab) == ["Canary", "Delft"]
+}
+
+test "on any wall, a double click adds or removes just one layer" {
+  set_time_limit(120s)
+  tab = open_tab("/")
+
+  // Each bit of `pattern` picks one layer's bar.
+  for pattern in 0..8 {
+    layers = List.filled_by(3, at => [Bar.canary, :kingfisher][(pattern >> at) & 1])
+    var presses: List<(Text, Int)> = [("Add a layer of clear", 4)]
+    for at, bar in layers {
+      presses.push(("Remove layer {at + 1}, {bar.title}", 2))
+      if at > 0 and layers[at - 1] != bar {
+        presses.push(("Put clear between layers {at} and {at + 1}", 4))
+      }
+    }
+
+    for (button, size_after) in presses {
+      tab.store(:local, "wall", "\{\"layers\":{json.encode(layers)}}")
+      wait(1s)
+      tab.double_click(button)
+      expect layers_shown(tab).size == size_after
+    }
+  }
 }
 
 test "the wall remarks on colors that it keeps apart, unless they touch somewhere else" {
