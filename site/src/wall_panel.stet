@@ -81,7 +81,10 @@ view Layers() {
         >
           {layer.bar.title}
         </button>
+        // A later layer of the same bar takes over this row. The key gives it a new button, which
+        // ignores the second half of a double click.
         <button
+          key={piece.layers.size}
           class="ghost icon small"
           aria-label="Remove layer {layer.position + 1}, {layer.bar.title}"
           on.click={piece.unpin(layer.position)}
