@@ -77,6 +77,15 @@ test "unpinning a color drops its ticks, and they don't come back with it" {
   expect bars_shown(tab).size == 9 and not tab.is_checked("Canary: Cracked in testing")
 }
 
+test "a color's tick stays when the other colors are unpinned" {
+  tab = open_with(["Canary", "Lagoon"])
+  tab.click("Blue")
+  tab.click("Canary: Sits quietly")
+  tab.click("Remove layer 2, Lagoon")
+  expect tab.is_checked("Canary: Sits quietly")
+  expect bars_shown(tab) == ["Harbor Cobalt", "Forget-Me-Not", "Lapis"]
+}
+
 test "the page says which layer is next, and which color it would touch" {
   tab = open_with(["Canary", "Lagoon"])
   expect tab.texts(css(".pin"))[0] == "Pin as layer 3"
