@@ -159,3 +159,18 @@ pub proof fn no_tick_is_out_of_sight(layers: [Bar], ticks: Ticks, facet: Facet) 
     colors[0] != colors[1] and layers.has(colors[0]) and layers.has(colors[1])
   }
 }
+
+// The harm to avoid is a list that widens unasked. While a color is in the wall, the list keeps to
+// what she ticked for it.
+pub proof fn a_colors_tick_lasts_as_long_as_it_does(
+  slips: [Slip],
+  layers: [Bar],
+  ticks: Ticks,
+  pinned: Bar,
+  behavior: Behavior,
+  bar: Bar,
+) {
+  require layers.has(pinned) and ticks.facets.has(:against(:layer(pinned), behavior))
+  require every facet in ticks.fitted_to(layers).facets { belongs_under(facet, slips, layers, bar) }
+  claim pair_is(behavior, slips, layers, pinned, bar)
+}

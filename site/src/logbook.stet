@@ -62,8 +62,13 @@ pub action throw_away_unreadable(entry: Text) {
 
 // A slot's next save includes the changes that failed.
 pub fn save_again() {
-  if @saved.has_failed { @saved.change(_ => {}) }
-  if @set_aside.has_failed { @set_aside.change(_ => {}) }
+  if @saved.has_failed {
+    @saved.change(_ => {})
+  }
+
+  if @set_aside.has_failed {
+    @set_aside.change(_ => {})
+  }
 }
 
 fn names_on(slip: Slip) -> Text { "{slip.first.title} and {slip.second.title}" }

@@ -7,7 +7,9 @@ import ./saved_wall { SavedWall }
 import ./wall
 
 var history = undo.History<List<Bar>>.new()
-live saved = storage.slot("wall", SavedWall {}, from_text: read_saved, on.outside_change: @history.clear())
+
+live saved =
+  storage.slot("wall", SavedWall {}, from_text: read_saved, on.outside_change: @history.clear())
 
 // A slot starts afresh if its reader gives none, so this one never does.
 fn read_saved(text: Str) -> SavedWall? { SavedWall.from_text(text) }
@@ -54,7 +56,9 @@ fn change_to(take next: List<Bar>) {
   save(next)
 }
 
-fn save(take next: List<Bar>) { @saved.set(SavedWall { layers: next, unreadable: @unreadable }) }
+fn save(take next: List<Bar>) {
+  @saved.set(SavedWall { layers: next, unreadable: @unreadable })
+}
 
 pub fn save_again() {
   if @is_unsaved { save(@layers) }
