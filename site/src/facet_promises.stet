@@ -140,14 +140,27 @@ spec fn is_offered(facet: Facet, layers: [Bar]) -> Bool {
   }
 }
 
-// When the wall changes, a tick stays just if its box is still on the page.
+spec fn is_ticked_for_lone_color(ticks: Ticks, layers: [Bar], behavior: Behavior) -> Bool {
+  lone = layers.first() else return false
+  ticks.facets.has(:against(:layer(lone), behavior)) and every bar in layers { bar == lone }
+}
+
+// When the wall changes, a tick stays just if its box is still on the page. A lone color shares its
+// line with the whole wall, and where they disagree, the color's tick wins.
 pub proof fn no_tick_is_out_of_sight(layers: [Bar], ticks: Ticks, facet: Facet) {
   claim if facet is :against(subject, _) {
     subjects(layers).has(subject) == is_offered(facet, layers)
   }
 
+  spec is_inherited =
+    facet is :against(:whole_wall, behavior) and is_ticked_for_lone_color(ticks, layers, behavior)
+  spec is_replaced = any other: Behavior {
+    is_ticked_for_lone_color(ticks, layers, other)
+      and question_of(facet) == question_of(:against(:whole_wall, other))
+  }
+
   claim ticks.fitted_to(layers).facets.has(facet)
-    == (ticks.facets.has(facet) and is_offered(facet, layers))
+    == (is_inherited or (ticks.facets.has(facet) and is_offered(facet, layers) and not is_replaced))
 
   spec colors = bars_in(layers)
   prove colors.is_empty() == layers.is_empty()
@@ -173,4 +186,7 @@ pub proof fn a_colors_tick_lasts_as_long_as_it_does(
   require layers.has(pinned) and ticks.facets.has(:against(:layer(pinned), behavior))
   require every facet in ticks.fitted_to(layers).facets { belongs_under(facet, slips, layers, bar) }
   claim pair_is(behavior, slips, layers, pinned, bar)
+
+  no_tick_is_out_of_sight(layers, ticks, :against(:layer(pinned), behavior))
+  no_tick_is_out_of_sight(layers, ticks, :against(:whole_wall, behavior))
 }

@@ -129,16 +129,35 @@ pub fn Ticks.without(self, facet: Facet) -> Ticks {
   Ticks { facets: @facets.filter(other => other != facet) }
 }
 
-// Drops the ticks whose boxes this wall doesn't offer, so that nothing filters out of sight.
+// Drops the ticks whose boxes this wall doesn't offer, so that nothing filters out of sight. A lone
+// color's line is the whole wall's, so its ticks move there.
 pub fn Ticks.fitted_to(self, layers: [Bar]) -> Ticks {
+  ticks = if bars_in(layers) is [lone] { @extended_to_wall(lone) } else { self }
   offered = subjects(layers)
   Ticks {
-    facets: @facets.filter(facet => if facet is :against(subject, _) {
+    facets: ticks.facets.filter(facet => if facet is :against(subject, _) {
       offered.has(subject)
     } else {
       true
     }),
   }
+}
+
+// Also asks of the whole wall whatever is ticked for one color.
+fn Ticks.extended_to_wall(self, color: Bar) -> Ticks {
+  claim every facet: Facet {
+    result.facets.has(facet)
+      == ((facet is :against(:whole_wall, asked) and @facets.has(:against(:layer(color), asked)))
+        or (@facets.has(facet) and not any other: Behavior {
+          @facets.has(:against(:layer(color), other))
+            and Facet.against(:whole_wall, other).is_rival_of(facet)
+        }))
+  }
+
+  added = Behavior.all
+    .filter(behavior => @facets.has(:against(:layer(color), behavior)))
+    .map(behavior => Facet.against(:whole_wall, behavior))
+  Ticks { facets: @facets.filter(facet => not added.any(it => it.is_rival_of(facet))) + added }
 }
 
 pub fn Ticks.matching(self, candidates: [Candidate]) -> List<Candidate> {

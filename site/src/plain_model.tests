@@ -178,6 +178,12 @@ fn take_step(tab: BrowserTab, edit model: Model, step: Step) {
   }
 
   lines = model.lines()
+  for tick in copy model.ticks {
+    if lines.size == 1 and tick.against == model.layers[0] {
+      model.ticks = model.ticks_with(Tick { ..tick, against: none })
+    }
+  }
+
   model.ticks.retain(it => lines.has(it.against))
 }
 
@@ -235,5 +241,11 @@ test "the page agrees with a plain model after every step" {
 test "the page agrees with it on clear at each of three seams that darken" {
   expect_agreement([
     :pin(:canary), :pin(:kingfisher), :put_clear(2), :undo, :put_clear(1), :put_clear(0),
+  ])
+}
+
+test "the page agrees with it on which ticks a lone color is left with" {
+  expect_agreement([
+    :tick(0, :cracked), :tick(0, :moves_alike), :tick(1, :quiet), :remove(1), :undo,
   ])
 }
