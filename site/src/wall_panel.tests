@@ -151,6 +151,12 @@ test "the wall remarks on colors that it keeps apart, unless they touch somewher
   expect tab.count(css(".remark")) == 0
 }
 
+test "glass that stains a color isn't said to keep it clean" {
+  tab = open_with(["Canary", "Lagoon", "Kingfisher"])
+  expect notices(tab) == ["Canary and Lagoon darken where they touch."]
+  expect tab.texts(css(".remark")) == []
+}
+
 test "the wall remarks on colors that moved differently, and doesn't guess about untested ones" {
   tab = open_with(["Canary", "Moonlight"])
   expect tab.count(css(".remark")) == 0
