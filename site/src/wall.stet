@@ -134,7 +134,24 @@ pub fn with_layer(layers: [Bar], bar: Bar) -> List<Bar> {
 // Something that's worth knowing about two bars in the wall, and falls short of a warning.
 pub type Remark = kept_apart(Bar, Bar) | moved_differently(Bar, Bar)
 
+spec fn is_clean(slips: [Slip], layers: [Bar], bar: Bar) -> Bool {
+  every warning: Warning {
+    if warning.trouble == :darkens and is_due(slips, layers, warning) {
+      layers[warning.inner] != bar and layers[warning.outer] != bar
+    }
+  }
+}
+
 pub fn remarks(slips: [Slip], layers: [Bar]) -> List<Remark> {
+  // No color is said to be kept clean while there's a warning that it darkens.
+  claim every remark in result {
+    if remark is :kept_apart(one, other) {
+      has_darkened(slips, one, other)
+        and is_clean(slips, layers, one)
+        and is_clean(slips, layers, other)
+    }
+  }
+
   var made = List<Remark>()
   bars = bars_in(layers)
   for at, outer in bars {
