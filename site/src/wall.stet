@@ -142,22 +142,31 @@ spec fn is_clean(slips: [Slip], layers: [Bar], bar: Bar) -> Bool {
   }
 }
 
+fn stained_bars(slips: [Slip], layers: [Bar]) -> List<Bar> {
+  claim every bar in layers { result.has(bar) == not is_clean(slips, layers, bar) }
+
+  stains = warnings(slips, layers).filter(warning => warning.trouble == :darkens)
+  layers.filter(bar => stains.any(it => layers[it.inner] == bar or layers[it.outer] == bar))
+}
+
+// No color is said to be kept clean while there's a warning that it darkens.
+spec fn is_fair(slips: [Slip], layers: [Bar], remark: Remark) -> Bool {
+  :kept_apart(one, other) = remark else return true
+  has_darkened(slips, one, other)
+    and is_clean(slips, layers, one)
+    and is_clean(slips, layers, other)
+}
+
 pub fn remarks(slips: [Slip], layers: [Bar]) -> List<Remark> {
-  // No color is said to be kept clean while there's a warning that it darkens.
-  claim every remark in result {
-    if remark is :kept_apart(one, other) {
-      has_darkened(slips, one, other)
-        and is_clean(slips, layers, one)
-        and is_clean(slips, layers, other)
-    }
-  }
+  claim every remark in result { is_fair(slips, layers, remark) }
 
   var made = List<Remark>()
   bars = bars_in(layers)
+  stained = stained_bars(slips, layers)
   for at, outer in bars {
     for inner in bars[..at] {
       found = findings(slips, inner, outer) else continue
-      if found.darkens and not touch_anywhere(layers, inner, outer) {
+      if found.darkens and not stained.has(inner) and not stained.has(outer) {
         made.push(:kept_apart(inner, outer))
       }
 
@@ -166,13 +175,4 @@ pub fn remarks(slips: [Slip], layers: [Bar]) -> List<Remark> {
   }
 
   made
-}
-
-fn touch_anywhere(layers: [Bar], one: Bar, other: Bar) -> Bool {
-  for outer in 1..layers.size {
-    neighbors = layers[outer - 1..=outer]
-    if neighbors.has(one) and neighbors.has(other) { return true }
-  }
-
-  false
 }
