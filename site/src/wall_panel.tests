@@ -78,6 +78,14 @@ test "the wall outlasts a reload, and Undo can't erase another tab's work" {
   expect layers_shown(tab) == ["Canary", "Lapis"]
 }
 
+test "a pin in a tab that was frozen doesn't erase the layers that another has added" {
+  tab = open_with(["Canary"])
+  tab.store(:local, "wall", `{"layers":["canary","lapis","delft"]}`, is_heard: false)
+  tab.click("Pin Clear")
+  expect layers_shown(tab) == ["Canary", "Lapis", "Delft"]
+  expect tab.is_visible("Another tab had changed the wall, so that wasn’t done.")
+}
+
 test "a saved wall that can't be read leaves an empty one that works" {
   tab = open_tab("/")
   tab.store(:local, "wall", `{"layers":["unobtainium"]}`)
