@@ -86,6 +86,24 @@ test "a pin in a tab that was frozen doesn't erase the layers that another has a
   expect tab.is_visible("Another tab had changed the wall, so that wasn’t done.")
 }
 
+test "no change is made to a wall that she hasn't seen, and the next one works" {
+  tab = open_with(["Canary", "Kingfisher"])
+  tab.store(:local, "wall", `{"layers":["lapis"]}`, is_heard: false)
+  tab.click(
+    each(
+      "Pin Delft",
+      "Remove layer 2, Kingfisher",
+      "Put clear between layers 1 and 2",
+      "Start over",
+      "Undo",
+    )
+  )
+  expect layers_shown(tab) == ["Lapis"] and tab.is_disabled("Undo")
+  tab.click("Pin Canary")
+  tab.reload()
+  expect layers_shown(tab) == ["Lapis", "Canary"]
+}
+
 test "a saved wall that can't be read leaves an empty one that works" {
   tab = open_tab("/")
   tab.store(:local, "wall", `{"layers":["unobtainium"]}`)
