@@ -1,6 +1,7 @@
 // The wall of the piece that she's planning. It's kept in the browser, and changes can be undone.
 import storage
 import extra/undo
+import widgets/toasts
 import ./bars { Bar }
 import ./logbook
 import ./saved_wall { SavedWall }
@@ -50,18 +51,26 @@ pub fn undo_change() {
   if @history.undo(edit earlier) { save(earlier) }
 }
 
-fn change_to(take next: List<Bar>) {
+fn change_to(next: List<Bar>) {
   if next == @layers { return }
   @history.record(@layers)
   save(next)
 }
 
-fn save(take next: List<Bar>) {
-  @saved.set(SavedWall { layers: next, unreadable: @unreadable })
+// A tab that was frozen may not have heard of another's save. Then it only catches up.
+fn save(next: List<Bar>) {
+  seen = copy @layers
+  was_current = @saved.change(it => {
+    if it.layers != seen { return false }
+    it.layers = copy next
+    true
+  })
+
+  if not was_current { toasts.show("Another tab had changed the wall, so that wasn’t done.", kind: :warning) }
 }
 
 pub fn save_again() {
-  if @is_unsaved { save(@layers) }
+  if @is_unsaved { @saved.change(_ => {}) }
 }
 
 pub fn throw_away_unreadable() { @saved.change(it => it.unreadable = none) }
