@@ -67,6 +67,12 @@ html, body, .studio { background: var(--bench); color: var(--ink) }
   box-shadow: inset 0 0 0 1px #0003;
 }
 
+/* High contrast mode would paint these backgrounds away. */
+@media (forced-colors: active) {
+  .dot, .tick-box::after { forced-color-adjust: none }
+  .tick-box { --pen: CanvasText }
+}
+
 .tone-quiet { --tone: #22623a; --wash: #e2f0df }
 .tone-moves_alike { --tone: #1f5580; --wash: #e1edf5 }
 .tone-darkens { --tone: #6d4108; --wash: #f8e7c4 }
