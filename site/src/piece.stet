@@ -66,11 +66,15 @@ fn save(next: List<Bar>) {
     true
   })
 
-  if not was_current { toasts.show("Another tab had changed the wall, so that wasn’t done.", kind: :warning) }
+  if not was_current {
+    toasts.show("Another tab had changed the wall, so that wasn’t done.", kind: :warning)
+  }
 }
 
 pub fn save_again() {
-  if @is_unsaved { @saved.change(_ => {}) }
+  if @is_unsaved {
+    @saved.change(_ => {})
+  }
 }
 
 pub fn throw_away_unreadable() { @saved.change(it => it.unreadable = none) }
