@@ -36,3 +36,19 @@ test "the counts allow for a search, and there's a way back from finding nothing
   tab.click("Show all")
   expect bars_shown(tab).size == 60 and tab.value("Find a bar by name") == ""
 }
+
+test "a name is found without its punctuation" {
+  tab = open_tab("/")
+  tab.type("Find a bar by name", "robins egg")
+  expect bars_shown(tab) == ["Robin's Egg"]
+  expect count_beside(tab, "Teal") == 1 and count_beside(tab, "Blue") == 0
+  for typed in ["forget me not", "FORGETMENOT"] {
+    tab.type("Find a bar by name", typed)
+    expect bars_shown(tab) == ["Forget-Me-Not"]
+  }
+
+  tab.type("Find a bar by name", "sea f")
+  expect bars_shown(tab) == ["Sea Foam", "Sea Fog"]
+  tab.type("Find a bar by name", "-")
+  expect bars_shown(tab).size == 60
+}
