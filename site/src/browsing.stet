@@ -1,5 +1,6 @@
 // What she's looking for, and the bars that answer to it.
 import text_search
+import unicode
 import ./facets { Facet, Ticks, shelf }
 import ./piece
 import ./logbook
@@ -17,9 +18,20 @@ task forget_dropped_ticks {
 
 // The list and the counts both start from `named`, so the counts allow for the search.
 live candidates = shelf(logbook.slips, piece.layers)
-live named = @candidates.filter(it => text_search.contains(it.bar.title, @search.trim()))
+live sought = search_key(@search)
+live named = @candidates.filter(it => search_key(it.bar.title).contains(@sought))
 pub live shown = @ticks.matching(@named)
 pub live is_narrowed = not @ticks.facets.is_empty() or not @search.is_empty()
+
+// A search goes by letters and digits alone, whatever their case and accents.
+fn search_key(text: Str) -> Text {
+  var kept = ""
+  for character in text_search.fold(text).chars {
+    if unicode.is_letter(character) or unicode.is_digit(character) { kept.push_char(character) }
+  }
+
+  kept
+}
 
 pub fn count_for(facet: Facet) -> Int { @ticks.count_for(@named, facet) }
 
