@@ -156,3 +156,12 @@ test "anywhere on the page, there's plain praise just while every slip can be re
     expect plain_praise(tab) == ["sits quietly", "moves alike"]
   }
 }
+
+test "a slip that an earlier version saved with no box ticked is still a clean test" {
+  pair = `"first":"canary","second":"moonlight","day":"2027-01-07"`
+  unticked = `"moved_alike":false,"darkened":false,"cracked":false,"note":""`
+  tab = open_with(["Canary", "Moonlight"])
+  tab.store(:unsent, "slips", `{"slips":[{` + "{pair},{unticked}" + `}],"unreadable":[]}`)
+  tab.reload()
+  expect notices(tab) == ["This wall sits quietly."] and alerts(tab).is_empty()
+}

@@ -222,3 +222,11 @@ test "Enter files a slip from its note and from no field before it" {
   tab.press_in("Anything to remember", "enter")
   expect notices(tab).first() == "Canary and Moonlight cracked in testing."
 }
+
+test "a slip that's filed untouched doesn't pass for a clean test" {
+  tab = open_with(["Canary", "Moonlight"])
+  tab.click("Record a test of layers 1 and 2")
+  tab.click("File the slip")
+  expect notices(tab) == ["Canary and Moonlight have never been tried together."]
+  expect tab.stored(:unsent, "slips") is none and tab.count(css(".new-slip")) == 1
+}
