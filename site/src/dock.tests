@@ -1,5 +1,5 @@
 import test_tabs { css, open_tab, wait }
-import ./helpers { bars_shown, notices, open_with }
+import ./helpers { answer_slip, bars_shown, file_slip, notices, open_with }
 
 with test_tabs
 
@@ -23,7 +23,7 @@ test "on a phone, the traits and the wall are drawers, and the dock counts the w
 test "turning a tablet doesn't lose a slip that's half written" {
   tab = open_with(["Canary", "Moonlight"])
   tab.click("Record a test of layers 1 and 2")
-  tab.click("It cracked")
+  answer_slip(tab, yes_to: [:cracked])
   tab.resize(800, 1200)
   wait(1s)
   tab.click("File the slip")
@@ -37,7 +37,7 @@ test "a slip can be filed from the wall's drawer" {
   wait(1s)
   tab.click(css(".wall-button"))
   tab.click("Record a test of layers 1 and 2")
-  tab.click("File the slip")
+  file_slip(tab)
   expect notices(tab) == ["This wall sits quietly."]
 }
 

@@ -17,6 +17,24 @@ pub fn layers_shown(tab: BrowserTab) -> List<Text> { tab.texts(css(".layer-name"
 
 pub fn notices(tab: BrowserTab) -> List<Text> { tab.texts(css(".notice strong")) }
 
+pub table SlipQuestion | wording: Str {
+  moved_alike | "Did they move alike?"
+  darkened | "Did they darken where they touched?"
+  cracked | "Did it crack?"
+}
+
+// Answers every question on the open slip, with no unless it's in `yes_to`.
+pub fn answer_slip(tab: BrowserTab, yes_to: [SlipQuestion] = []) {
+  for question in SlipQuestion.all {
+    tab.click("{question.wording} {if yes_to.has(question) { "Yes" } else { "No" }}")
+  }
+}
+
+pub fn file_slip(tab: BrowserTab, yes_to: [SlipQuestion] = []) {
+  answer_slip(tab, yes_to)
+  tab.click("File the slip")
+}
+
 // Every way to lose the byte at `at`: by a cut, a gap, or another in its place.
 pub fn damaged_at(text: Str, at: Int) -> List<Text> {
   (before, after) = (text.bytes[..at], text.bytes[at + 1..])

@@ -1,5 +1,5 @@
 import test_tabs { BrowserTab, css, in_row, wait }
-import ./helpers { notices, open_with }
+import ./helpers { file_slip, notices, open_with }
 
 with test_tabs
 
@@ -25,7 +25,7 @@ test "filing a slip keeps both those that can be read and those that can't" {
   tab = open_with_saved(listing([unknown_bar, crack]))
   tab.click("Pin Primrose")
   tab.click("Record a test of layers 1 and 3")
-  tab.click("File the slip")
+  file_slip(tab)
   tab.reload()
   expect notices(tab)
     == [crack_warning, "Harbor Cobalt and Primrose have never been tried together."]
@@ -59,7 +59,7 @@ test "saved text that was cut short raises the alert, which outlasts the next sa
   tab = open_with_saved(cut_short)
   tab.click("Pin Primrose")
   tab.click("Record a test of layers 1 and 3")
-  tab.click("File the slip")
+  file_slip(tab)
   tab.reload()
   expect notices(tab) == ["Harbor Cobalt and Primrose have never been tried together."]
   tab.click("Show what was saved")

@@ -1,13 +1,15 @@
 import test_tabs { BrowserTab, css, role, wait }
-import ./helpers { count_beside, notices, open_with }
+import time
+import ./helpers { SlipQuestion, answer_slip, count_beside, file_slip, notices, open_with }
+import ./saved_slips { SavedSlips }
+import ./slips { Slip }
 
 with test_tabs
 
 test "filing a slip settles an untested pair, and outlasts a reload" {
   tab = open_with(["Canary", "Moonlight"])
   tab.click("Record a test of layers 1 and 2")
-  tab.click("They darkened where they touched")
-  tab.click("File the slip")
+  file_slip(tab, yes_to: [:darkened])
   expect notices(tab) == ["Canary and Moonlight darken where they touch."]
   tab.reload()
   expect notices(tab) == ["Canary and Moonlight darken where they touch."]
@@ -20,17 +22,18 @@ test "filing a slip settles an untested pair, and outlasts a reload" {
 test "a slip that's left half filled changes nothing, and the next one is blank" {
   tab = open_with(["Canary", "Moonlight"])
   tab.click("Record a test of layers 1 and 2")
-  tab.click("It cracked")
+  tab.click("Did it crack? Yes")
   tab.click("Cancel")
   expect notices(tab) == ["Canary and Moonlight have never been tried together."]
   tab.click("Record a test of layers 1 and 2")
-  expect not tab.is_checked("It cracked")
+  expect tab.count(css(".new-slip input:checked")) == 0
 }
 
 test "a slip needs a second bar, and a day that has come" {
   tab = open_with([])
   tab.click("Open Primrose")
   tab.click("Record a test")
+  answer_slip(tab)
   tab.click("File the slip")
   tab.type("Melted with", "Lapis")
   tab.type("Fired on", "2999-01-01")
@@ -44,9 +47,8 @@ test "her own slip can be thrown away and put back, and the studio's can't" {
   tab.click("Open Primrose")
   tab.click("Record a test")
   tab.type("Melted with", "Lapis")
-  tab.click("It cracked")
   tab.type("Anything to remember", "Ping.")
-  tab.click("File the slip")
+  file_slip(tab, yes_to: [:cracked])
   expect tab.texts(css(".past .handwriting")) == ["Ping."] and tab.is_visible("Never tried (58)")
   expect tab.count(css(".tile-crack")) == 1 and tab.count(css(".tile-stain")) == 0
   tab.click("Throw away your slip with Lapis")
@@ -62,7 +64,7 @@ test "a good slip of her own doesn't lift a cracking warning" {
   tab.click("Open Canary")
   tab.click("Record a test")
   tab.type("Melted with", "Midnight Ink")
-  tab.click("File the slip")
+  file_slip(tab)
   expect tab.is_visible("Filed the slip for Canary and Midnight Ink.")
   tab.click("Close the form")
   expect notices(tab) == ["Canary and Midnight Ink cracked in testing."]
@@ -73,8 +75,8 @@ test "two tabs that each have a slip open both get theirs filed" {
   other = open_with([])
   one.click("Record a test of layers 1 and 2")
   other.click("Record a test of layers 2 and 3")
-  one.click("File the slip")
-  other.click("File the slip")
+  file_slip(one)
+  file_slip(other)
   one.reload()
   expect notices(one) == ["Canary and Primrose have never been tried together."]
 }
@@ -83,7 +85,7 @@ test "a slip that couldn't be saved isn't said to be filed" {
   tab = open_with(["Canary", "Moonlight"])
   tab.set_storage_full(true)
   tab.click("Record a test of layers 1 and 2")
-  tab.click("File the slip")
+  file_slip(tab)
   expect not tab.is_visible("Filed the slip for Canary and Moonlight.")
   expect tab.has_text(role(:alert), "couldn't be saved")
 }
@@ -94,8 +96,7 @@ test "a slip keeps the day and the boxes that she filled in" {
   tab.click("Record a test")
   tab.type("Melted with", "Lapis")
   tab.type("Fired on", "2026-06-05")
-  tab.click("They moved alike")
-  tab.click("File the slip")
+  file_slip(tab, yes_to: [:moved_alike])
   expect tab.texts(css(".past td:nth-child(2)")) == ["Jun 5, 2026"]
   expect tab.texts(css("dialog .tags li")) == ["Sits quietly", "Moves alike"]
 }
@@ -135,9 +136,12 @@ test "whatever she has entered on a slip, every way out asks first" {
   entries = [
     ("Melted with", "Lapis"),
     ("Fired on", "2026-06-05"),
-    ("They moved alike", ""),
-    ("They darkened where they touched", ""),
-    ("It cracked", ""),
+    ("Did they move alike? Yes", ""),
+    ("Did they move alike? No", ""),
+    ("Did they darken where they touched? Yes", ""),
+    ("Did they darken where they touched? No", ""),
+    ("Did it crack? Yes", ""),
+    ("Did it crack? No", ""),
     ("Anything to remember", "Ping."),
   ]
 
@@ -166,7 +170,7 @@ test "no way out asks about a slip that's blank or filed" {
       tab.click("Record a test")
       if is_filed {
         tab.type("Melted with", "Lapis")
-        tab.click("File the slip")
+        file_slip(tab)
       }
 
       expect not is_asked_at(tab, way) and tab.count(css(".new-slip")) == 0
@@ -178,9 +182,9 @@ test "no number of Escapes loses a slip, until she says to throw it away" {
   tab = open_with([])
   tab.click("Open Primrose")
   tab.click("Record a test")
-  tab.click("It cracked")
+  tab.click("Did it crack? Yes")
   for _ in 0..4 { tab.press("escape") }
-  expect tab.is_checked("It cracked")
+  expect tab.is_checked("Did it crack? Yes")
   tab.press("escape")
   tab.click("Throw it away")
   expect tab.count(css(".new-slip")) == 0 and tab.is_visible("Past pairings (0)")
@@ -190,8 +194,7 @@ test "the browser asks before a reload loses a slip that couldn't be saved" {
   tab = open_with(["Canary", "Moonlight"])
   tab.set_storage_full(true)
   tab.click("Record a test of layers 1 and 2")
-  tab.click("It cracked")
-  tab.click("File the slip")
+  file_slip(tab, yes_to: [:cracked])
   tab.reload()
   expect tab.browser_messages() == ["Leave site?"]
 }
@@ -199,28 +202,35 @@ test "the browser asks before a reload loses a slip that couldn't be saved" {
 test "Enter on the box for a crack doesn't file a slip that says there was none" {
   tab = open_with(["Canary", "Moonlight"])
   tab.click("Record a test of layers 1 and 2")
-  tab.press_in("It cracked", "enter")
+  answer_slip(tab)
+  tab.press_in("Did it crack? Yes", "enter")
   expect notices(tab) == ["Canary and Moonlight have never been tried together."]
 }
 
 test "Enter files a slip from its note and from no field before it" {
   tab = open_with(["Canary", "Moonlight"])
   tab.click("Record a test of layers 1 and 2")
+  answer_slip(tab)
   for field in ["Melted with", "Fired on"] {
     tab.press_in(field, "enter")
     expect (field, tab.stored(:unsent, "slips")) == (field, none)
   }
 
-  for number in 1..=tab.count(css(".new-slip [type=checkbox]")) {
-    box = css(".new-slip label:nth-of-type({number}) [type=checkbox]")
-    tab.press_in(box, "enter")
-    expect tab.stored(:unsent, "slips") is none
-    tab.press_in(box, "space")
-    expect tab.is_checked(box)
+  for asked in SlipQuestion.all {
+    for box in ["{asked.wording} No", "{asked.wording} Yes"] {
+      tab.press_in(box, "enter")
+      expect tab.stored(:unsent, "slips") is none
+      tab.press_in(box, "space")
+      expect tab.is_checked(box)
+    }
   }
 
   tab.press_in("Anything to remember", "enter")
   expect notices(tab).first() == "Canary and Moonlight cracked in testing."
+}
+
+fn marked_missing(tab: BrowserTab) -> List<Text> {
+  tab.texts(css(".question:has([role=alert]) span"))
 }
 
 test "a slip that's filed untouched doesn't pass for a clean test" {
@@ -229,4 +239,67 @@ test "a slip that's filed untouched doesn't pass for a clean test" {
   tab.click("File the slip")
   expect notices(tab) == ["Canary and Moonlight have never been tried together."]
   expect tab.stored(:unsent, "slips") is none and tab.count(css(".new-slip")) == 1
+
+  tab.click("Did it crack? No")
+  tab.click("File the slip")
+  expect notices(tab) == ["Canary and Moonlight have never been tried together."]
+  expect marked_missing(tab) == ["Did they move alike?", "Did they darken where they touched?"]
+  expect is_asked_at(tab, :escape)
+
+  answer_slip(tab)
+  expect marked_missing(tab).is_empty()
+  tab.click("File the slip")
+  expect notices(tab) == ["This wall sits quietly."]
+}
+
+test "however she answers, the slip is filed as written or kept with its gaps marked" {
+  set_time_limit(120s)
+  words = [each("", "Yes", "No"), each("", "Yes", "No"), each("", "Yes", "No")]
+  tab = open_with(["Canary", "Moonlight"])
+  tab.click("Record a test of layers 1 and 2")
+  tab.type("Fired on", "2026-06-05")
+  tab.type("Anything to remember", "Ping.")
+  var boxes = List<Text>(), gaps = List<Text>()
+  for at, asked in SlipQuestion.all {
+    if words[at].is_empty() {
+      gaps.push(asked.wording)
+    } else {
+      boxes.push("{asked.wording} {words[at]}")
+    }
+  }
+
+  for box in boxes { tab.click(box) }
+  expect marked_missing(tab).is_empty()
+  tab.click("File the slip")
+  expect marked_missing(tab) == gaps
+  saved = tab.stored(:unsent, "slips")
+  if gaps.is_empty() {
+    expect SavedSlips.from_text(saved else "").slips == [
+      Slip {
+        first: :canary,
+        second: :moonlight,
+        day: time.Date { year: 2026, month: 6, day: 5 },
+        moved_alike: words[0] == "Yes",
+        darkened: words[1] == "Yes",
+        cracked: words[2] == "Yes",
+        note: "Ping.",
+      },
+    ]
+  } else {
+    expect saved is none and tab.is_focused(css("[aria-label=\"{gaps[0]}\"]"))
+    expect boxes.all(box => tab.is_checked(box))
+    expect tab.count(css(".new-slip input:checked")) == boxes.size
+    expect tab.value("Fired on") == "2026-06-05" and tab.value("Anything to remember") == "Ping."
+  }
+}
+
+test "the gaps are marked by Enter too, and even if the second bar is missing" {
+  tab = open_with([])
+  tab.click("Open Primrose")
+  tab.click("Record a test")
+  tab.press_in("Anything to remember", "enter")
+  expect marked_missing(tab).size == 3
+
+  // Trying to file it hasn't begun it.
+  expect not is_asked_at(tab, :escape) and tab.count(css(".new-slip")) == 0
 }

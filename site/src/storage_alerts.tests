@@ -1,5 +1,5 @@
 import test_tabs { BrowserTab, css, open_tab }
-import ./helpers { layers_shown, notices, open_with }
+import ./helpers { file_slip, layers_shown, notices, open_with }
 
 with test_tabs
 
@@ -7,7 +7,13 @@ with test_tabs
 const changes: List<List<Text>> = [
   ["Pin Lapis"],
   ["Start over"],
-  ["Record a test of layers 1 and 2", "It cracked", "File the slip"],
+  [
+    "Record a test of layers 1 and 2",
+    "Did they move alike? No",
+    "Did they darken where they touched? No",
+    "Did it crack? Yes",
+    "File the slip",
+  ],
   ["Show what was saved", "Throw away unreadable entry 1"],
   ["Show what was saved", "Throw away unreadable entry 2"],
 ]
@@ -39,12 +45,11 @@ test "saving again doesn't erase a slip that another tab has filed meanwhile" {
   tab = open_with(["Canary", "Moonlight", "Primrose"])
   tab.set_storage_full(true)
   tab.click("Record a test of layers 1 and 2")
-  tab.click("File the slip")
+  file_slip(tab)
   tab.set_storage_full(false)
   other = open_tab("/")
   other.click("Record a test of layers 2 and 3")
-  other.click("It cracked")
-  other.click("File the slip")
+  file_slip(other, yes_to: [:cracked])
   tab.click("Save again")
   other.reload()
   expect notices(other).has("Moonlight and Primrose cracked in testing.")
