@@ -91,3 +91,33 @@ test "the page says which layer is next, and which color it would touch" {
   expect tab.texts(css(".pin"))[0] == "Pin as layer 3"
   expect tab.attribute(css(".line:has(small)"), "aria-label") == "Against Lagoon"
 }
+
+test "a bar that's in the wall says that it would darken, and is counted there" {
+  tab = open_with(["Canary", "Clear", "Kingfisher"])
+  tab.click("Yellow")
+  expect tags_on(tab, "Canary") == ["Darkens on Kingfisher", "Moves alike"]
+  expect tab.texts(css(".bar-card:has(.in-wall) h3")) == ["Canary"]
+  expect count_beside(tab, "Canary: Sits quietly") == 2
+  expect count_beside(tab, "Canary: Never tried") == 3
+  expect count_beside(tab, "The whole wall: Darkens where they touch") == 4
+  tab.click("The whole wall: Darkens where they touch")
+  expect bars_shown(tab) == ["Canary", "Lemon Curd", "Saffron", "Mustard Seed"]
+}
+
+test "bars in the wall can sit quietly, but the outermost isn't judged" {
+  tab = open_with(["Canary", "Clear", "Kingfisher", "Clear"])
+  expect count_beside(tab, "The whole wall: Sits quietly") == 27
+  expect tags_on(tab, "Clear").is_empty()
+  tab.click("The whole wall: Sits quietly")
+  quiet = bars_shown(tab)
+  expect quiet.size == 27
+  expect quiet.has("Canary") and quiet.has("Kingfisher") and not quiet.has("Clear")
+}
+
+test "two bars in the wall that cracked each name the other" {
+  tab = open_with(["Canary", "Delft", "Clear"])
+  expect count_beside(tab, "The whole wall: Cracked in testing") == 11
+  tab.click("The whole wall: Cracked in testing")
+  expect tags_on(tab, "Canary") == ["Cracked with Delft", "Moves alike"]
+  expect tags_on(tab, "Delft") == ["Cracked with Canary", "Moves alike"]
+}
