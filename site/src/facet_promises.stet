@@ -39,9 +39,10 @@ spec fn belongs_under(facet: Facet, slips: [Slip], layers: [Bar], bar: Bar) -> B
     :opacity(opacity) => bar.opacity == opacity
     :stiffness(stiffness) => bar.stiffness == stiffness
     :reheating(reheating) => bar.reheating == reheating
-    :against(:whole_wall, behavior) => not layers.has(bar) and wall_is(behavior, slips, layers, bar)
+    :against(_, _) if layers.last() == bar => false
+    :against(:whole_wall, behavior) => wall_is(behavior, slips, layers, bar)
     :against(:layer(pinned), behavior) =>
-      not layers.has(bar) and layers.has(pinned) and pair_is(behavior, slips, layers, pinned, bar)
+      layers.has(pinned) and pinned != bar and pair_is(behavior, slips, layers, pinned, bar)
   }
 }
 

@@ -85,9 +85,9 @@ fn Model.ticks_with(self, tick: Tick) -> List<Tick> {
 }
 
 fn Model.picks(self, tick: Tick, bar: Bar) -> Bool {
-  if @layers.has(bar) { return false }
+  if @layers.last() == bar { return false }
   answers = @layers
-    .filter(pinned => tick.against is none or tick.against == pinned)
+    .filter(pinned => pinned != bar and (tick.against is none or tick.against == pinned))
     .map(pinned => @says(tick.column, pinned, bar, @layers.last() == pinned))
   if tick.column is :quiet | :moves_alike { not answers.has(false) } else { answers.has(true) }
 }
@@ -96,6 +96,33 @@ fn Model.listed(self, ticks: [Tick]) -> List<Bar> {
   Bar.all.filter(
     bar => bar.title.lower_ascii().contains(@search) and ticks.all(it => @picks(it, bar))
   )
+}
+
+// The colors that would have this trouble with a new layer of `bar` at `position`.
+fn Model.foes(self, column: Column, bar: Bar, position: Int) -> Text {
+  neighbors = @layers[max(position - 1, 0)..min(position + 1, @layers.size)]
+  var titles = List<Text>()
+  for color in @layers {
+    if color != bar
+        and @says(column, color, bar, neighbors.has(color))
+        and not titles.has(color.title) {
+      titles.push(color.title)
+    }
+  }
+
+  titles.join(", ")
+}
+
+fn Model.warnings_on_card(self, bar: Bar) -> List<Text> {
+  if @layers.last() == bar { return [] }
+  [
+    (Column.cracked, "Cracked with"),
+    (Column.darkens, "Darkens on"),
+    (Column.untried, "Never tried with"),
+  ].filter_map(((column, words)) => {
+    foes = @foes(column, bar, @layers.size)
+    if foes.is_empty() { none } else { some("{words} {foes}") }
+  })
 }
 
 fn Model.notices(self) -> List<Text> {
@@ -202,6 +229,8 @@ fn expect_agreement(steps: [Step]) {
     expect layers_shown(tab) == model.layers.map(bar => "{bar.title}")
     expect notices(tab).sorted() == model.notices().sorted()
     expect bars_shown(tab) == model.listed(model.ticks).map(bar => "{bar.title}")
+    expect tab.texts(css(".bar-card :is(.tone-cracked, .tone-darkens, .tone-untried)"))
+      == model.listed(model.ticks).flat_map(bar => model.warnings_on_card(bar))
     expect tab.texts(css(".cell .count")) == model.lines().flat_map(
       against => Column.all.map(
         column => "{model.listed(model.ticks_with(Tick { against, column })).size}"

@@ -91,7 +91,8 @@ pub proof fn facets_never_guess(
   bar: Bar,
   behavior: Behavior,
 ) {
-  require layers.has(pinned) and not layers.has(bar) and not was_tested(slips, pinned, bar)
+  require layers.has(pinned) and pinned != bar and layers.last() != bar
+  require not was_tested(slips, pinned, bar)
 
   spec candidate = Candidate(slips, layers, bar)
   claim candidate.fits(:against(:layer(pinned), behavior)) == (behavior == :untried)
@@ -103,7 +104,7 @@ pub proof fn facets_never_guess(
 // The harm to avoid is a ruined vase that the catalog recommended. A bar is said to sit quietly
 // just when pinning it would bring no warning at all.
 pub proof fn a_quiet_bar_is_safe(slips: [Slip], layers: [Bar], bar: Bar) {
-  require not layers.is_empty() and not layers.has(bar)
+  require not layers.is_empty() and layers.last() != bar
 
   spec due = warnings(slips, with_layer(layers, bar))
   claim Candidate(slips, layers, bar).fits(:against(:whole_wall, :quiet))
@@ -121,7 +122,7 @@ pub proof fn facets_foretell_the_warnings(
   bar: Bar,
   trouble: Trouble,
 ) {
-  require not layers.has(bar)
+  require layers.last() != bar
 
   spec due = warnings(slips, with_layer(layers, bar))
   claim Candidate(slips, layers, bar).fits(:against(:whole_wall, filed_under(trouble)))
