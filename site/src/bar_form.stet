@@ -59,9 +59,7 @@ view Answer(question: Str, choices: [Str], ticked: Int) {
 }
 
 view NextLayer(bar: Bar) {
-  // Unlike its card, a form also says how a bar that's in the wall would do if it were pinned
-  // again.
-  live candidate = Candidate.if_pinned(logbook.slips, piece.layers, bar)
+  live candidate = Candidate(logbook.slips, piece.layers, bar)
 
   <div class="ruled">
     if piece.can_pin(bar) {

@@ -50,15 +50,10 @@ pub proof fn each_facet_picks_its_bars(slips: [Slip], layers: [Bar], facet: Face
   claim Candidate(slips, layers, bar).fits(facet) == belongs_under(facet, slips, layers, bar)
 }
 
-// A form's tags go by the same rules, whether or not its bar is already in the wall.
-pub proof fn a_form_is_tagged_by_its_slips(
-  slips: [Slip],
-  layers: [Bar],
-  bar: Bar,
-  behavior: Behavior,
-) {
-  claim Candidate.if_pinned(slips, layers, bar).behaves(:whole_wall, behavior)
-    == wall_is(behavior, slips, layers, bar)
+// The tags on a card or a form go by the same rules as the whole wall's facets.
+pub proof fn a_bar_is_tagged_by_its_slips(slips: [Slip], layers: [Bar], bar: Bar, behavior: Behavior) {
+  claim Candidate(slips, layers, bar).behaves(:whole_wall, behavior)
+    == belongs_under(:against(:whole_wall, behavior), slips, layers, bar)
 }
 
 // A tag such as "Cracked with Canary" names all the colors that it should, and no others.
@@ -69,13 +64,12 @@ pub proof fn tags_name_the_right_colors(
   behavior: Behavior,
   pinned: Bar,
 ) {
-  spec candidate = Candidate.if_pinned(slips, layers, bar)
-  spec is_partner = layers.has(pinned) and pinned != bar
+  spec candidate = Candidate(slips, layers, bar)
+  spec is_partner = layers.has(pinned) and pinned != bar and layers.last() != bar
   claim candidate.partners(behavior).has(pinned)
     == (is_partner and pair_is(behavior, slips, layers, pinned, bar))
   claim candidate.kept_apart_from().has(pinned)
     == (is_partner and has_darkened(slips, pinned, bar) and layers.last() != pinned)
-  claim layers.has(bar) or Candidate(slips, layers, bar) == candidate
 }
 
 // Of the bars that a search by name leaves, the catalog lists just those that belong under every

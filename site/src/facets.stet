@@ -54,14 +54,10 @@ fn Facet.is_rival_of(self, other: Facet) -> Bool {
 // A bar as it would be if it were the wall's next layer.
 pub data Candidate { key bar: Bar, readings: List<Reading> }
 
-pub fn Candidate.if_pinned(slips: [Slip], layers: [Bar], bar: Bar) -> Candidate {
-  Candidate { bar, readings: readings(slips, layers, bar) }
-}
-
-// The facets describe the other bars against the wall, so a bar that's in it has no readings.
+// The outermost bar can't be pinned, so it has no readings.
 pub fn Candidate.new(slips: [Slip], layers: [Bar], bar: Bar) -> Candidate {
-  if layers.has(bar) { return Candidate { bar, readings: [] } }
-  Candidate.if_pinned(slips, layers, bar)
+  if layers.last() == bar { return Candidate { bar, readings: [] } }
+  Candidate { bar, readings: readings(slips, layers, bar) }
 }
 
 pub fn shelf(slips: [Slip], layers: [Bar]) -> List<Candidate> {

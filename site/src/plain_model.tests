@@ -89,6 +89,7 @@ fn Model.picks(self, tick: Tick, bar: Bar) -> Bool {
   answers = @layers
     .filter(pinned => pinned != bar and (tick.against is none or tick.against == pinned))
     .map(pinned => @says(tick.column, pinned, bar, @layers.last() == pinned))
+  if answers.is_empty() { return false }  // That's its own line.
   if tick.column is :quiet | :moves_alike { not answers.has(false) } else { answers.has(true) }
 }
 

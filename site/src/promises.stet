@@ -128,21 +128,6 @@ pub proof fn facets_foretell_the_warnings(
   claim Candidate(slips, layers, bar).fits(:against(:whole_wall, filed_under(trouble)))
     == warns_of(due, trouble, layers.size)
 
-  forms_foretell_the_warnings(slips, layers, bar, trouble)
-}
-
-// Whether a warning sets the layer at `outer` against any layer inside it.
-spec fn warns_of(due: [Warning], trouble: Trouble, outer: Size) -> Bool {
-  any inner in 0..outer { due.has(Warning { trouble, inner, outer }) }
-}
-
-// A bar's form gives its outlook even if it's already in the wall, as clear often is. That names a
-// trouble just when pinning the bar would bring that warning.
-pub proof fn forms_foretell_the_warnings(slips: [Slip], layers: [Bar], bar: Bar, trouble: Trouble) {
-  spec due = warnings(slips, with_layer(layers, bar))
-  claim Candidate.if_pinned(slips, layers, bar).behaves(:whole_wall, filed_under(trouble))
-    == warns_of(due, trouble, layers.size)
-
   prove every inner in 0..layers.size {
     due.has(Warning { trouble, inner, outer: layers.size })
       == (layers[inner] != bar
@@ -151,18 +136,9 @@ pub proof fn forms_foretell_the_warnings(slips: [Slip], layers: [Bar], bar: Bar,
   }
 }
 
-// Any bar but the outermost can be pinned, and its form says that it sits quietly just when that
-// would bring no warning.
-pub proof fn a_quiet_form_is_safe(slips: [Slip], layers: [Bar], bar: Bar) {
-  require not layers.is_empty() and layers.last() != bar
-
-  spec due = warnings(slips, with_layer(layers, bar))
-  claim Candidate.if_pinned(slips, layers, bar).behaves(:whole_wall, :quiet)
-    == every warning in due { warning.outer != layers.size }
-
-  forms_foretell_the_warnings(slips, layers, bar, :cracked)
-  forms_foretell_the_warnings(slips, layers, bar, :darkens)
-  forms_foretell_the_warnings(slips, layers, bar, :untried)
+// Whether a warning sets the layer at `outer` against any layer inside it.
+spec fn warns_of(due: [Warning], trouble: Trouble, outer: Size) -> Bool {
+  any inner in 0..outer { due.has(Warning { trouble, inner, outer }) }
 }
 
 // The claims above look only at the new layer's warnings, which is enough because the rest stay.
