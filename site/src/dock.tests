@@ -48,3 +48,18 @@ test "the dock counts every warning, and takes the color of the worst" {
   wait(1s)
   expect tab.texts(css(".alarm.tone-cracked")) == ["{warning_count} warnings"]
 }
+
+test "on a phone, each button for clear has its warnings in plain sight" {
+  tab = open_with(["Spruce", "Primrose", "Thunderhead", "Canary", "Lagoon"])
+  tab.resize(360, 740)
+  wait(1s)
+  tab.click(css(".wall-button"))
+  for warning in [
+    "Clear cracked with Spruce",
+    "Clear has never been tried with Primrose, Thunderhead",
+  ] {
+    expect tab.count(css(".drawer .tags li"), showing: warning) == 2
+  }
+
+  expect not tab.overflows_horizontally(css(".drawer"))
+}

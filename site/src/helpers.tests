@@ -17,6 +17,12 @@ pub fn layers_shown(tab: BrowserTab) -> List<Text> { tab.texts(css(".layer-name"
 
 pub fn notices(tab: BrowserTab) -> List<Text> { tab.texts(css(".notice strong")) }
 
+// The warnings that are written under a button for clear.
+pub fn forewarnings(tab: BrowserTab, button: Str) -> List<Text> {
+  id = tab.attribute(button, "aria-describedby") else return []
+  tab.texts(css("button + #{id} li"))
+}
+
 pub table SlipQuestion | wording: Str {
   moved_alike | "Did they move alike?"
   darkened | "Did they darken where they touched?"

@@ -1,6 +1,6 @@
 import json
 import test_tabs { css, open_tab, wait }
-import ./helpers { layers_shown, notices, open_with }
+import ./helpers { forewarnings, layers_shown, notices, open_with }
 
 with test_tabs
 
@@ -213,4 +213,45 @@ test "more clear isn't offered for a color that darkens with clear" {
   expect notices(tab)
     == ["Clear and Lapis darken where they touch.", "Lapis and Clear darken where they touch."]
   expect tab.count(css(".notice button")) == 0
+}
+
+const add_clear = "Add a layer of clear"
+
+test "both buttons say that clear cracked with Spruce, and one press still puts it in" {
+  tab = open_with(["Spruce", "Canary", "Lagoon"])
+  for button in [add_clear, "Put clear between layers 2 and 3"] {
+    expect forewarnings(tab, button) == ["Clear cracked with Spruce"]
+  }
+
+  tab.click("Put clear between layers 2 and 3")
+  expect layers_shown(tab) == ["Spruce", "Canary", "Clear", "Lagoon"]
+  expect notices(tab).has("Spruce and Clear cracked in testing.")
+
+  // More clear would crack too, until clear is outermost and no more can be added.
+  expect forewarnings(tab, add_clear) == ["Clear cracked with Spruce"]
+  tab.click(add_clear)
+  expect tab.is_disabled(add_clear) and forewarnings(tab, add_clear).is_empty()
+}
+
+test "both buttons say that clear is untried with Primrose, and nothing once it's gone" {
+  tab = open_with(["Primrose", "Canary", "Kingfisher"])
+  for button in [add_clear, "Put clear between layers 2 and 3"] {
+    expect forewarnings(tab, button) == ["Clear has never been tried with Primrose"]
+  }
+
+  expect tab.count(css(".wall-panel .tags li")) == 2
+  tab.click("Remove layer 1, Primrose")
+  expect tab.count(css(".wall-panel .tags li")) == 0
+}
+
+test "by her own slips, clear is said to darken just the colors that it would touch" {
+  tab = open_with(["Lapis", "Canary", "Kingfisher"])
+  stains = ["lapis", "canary", "kingfisher"].map(
+    name => `{"first":"clear","second":"` + name + `","day":"2026-06-05","darkened":true}`
+  )
+  tab.store(:unsent, "slips", "\{\"slips\":[{stains.join(",")}]}")
+  wait(1s)
+  expect forewarnings(tab, add_clear) == ["Clear darkens on Kingfisher"]
+  expect forewarnings(tab, "Put clear between layers 2 and 3")
+    == ["Clear darkens on Canary, Kingfisher"]
 }
