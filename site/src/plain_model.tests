@@ -6,7 +6,7 @@ import random { Rng }
 import test_tabs { BrowserTab, css, wait }
 import time
 import ./bars { Bar }
-import ./helpers { bars_shown, layers_shown, notices, open_with }
+import ./helpers { bars_shown, forewarnings, layers_shown, notices, open_with }
 import ./shoebox { studio_slips }
 import ./slips { Slip }
 
@@ -114,16 +114,37 @@ fn Model.foes(self, column: Column, bar: Bar, position: Int) -> Text {
   titles.join(", ")
 }
 
+// `openings` has the words for a crack, a darkening and an untried pair.
+fn Model.foretells(self, bar: Bar, position: Int, openings: [Str]) -> List<Text> {
+  if position == @layers.size and @layers.last() == bar { return [] }
+  var said = List<Text>()
+  for at, column in [Column.cracked, :darkens, :untried] {
+    foes = @foes(column, bar, position)
+    if not foes.is_empty() { said.push("{openings[at]} {foes}") }
+  }
+
+  said
+}
+
 fn Model.warnings_on_card(self, bar: Bar) -> List<Text> {
-  if @layers.last() == bar { return [] }
-  [
-    (Column.cracked, "Cracked with"),
-    (Column.darkens, "Darkens on"),
-    (Column.untried, "Never tried with"),
-  ].filter_map(((column, words)) => {
-    foes = @foes(column, bar, @layers.size)
-    if foes.is_empty() { none } else { some("{words} {foes}") }
-  })
+  @foretells(bar, @layers.size, ["Cracked with", "Darkens on", "Never tried with"])
+}
+
+fn Model.warnings_for_clear(self, position: Int) -> List<Text> {
+  openings = ["Clear cracked with", "Clear darkens on", "Clear has never been tried with"]
+  @foretells(:clear, position, openings)
+}
+
+fn Model.seams_for_clear(self) -> List<Int> {
+  var stains = List<Int>()
+  for at in 1..@layers.size {
+    if @says(:darkens, @layers[at - 1], @layers[at], true)
+        and not @layers[at - 1..=at].has(:clear) {
+      stains.push(at)
+    }
+  }
+
+  stains
 }
 
 fn Model.notices(self) -> List<Text> {
@@ -159,14 +180,7 @@ fn take_step(tab: BrowserTab, edit model: Model, step: Step) {
       model.change_wall(layers[..at] + layers[at + 1..])
     }
     :put_clear(number) => {
-      var stains = List<Int>()
-      for at in 1..layers.size {
-        if model.says(:darkens, layers[at - 1], layers[at], true)
-            and not layers[at - 1..=at].has(:clear) {
-          stains.push(at)
-        }
-      }
-
+      stains = model.seams_for_clear()
       if stains.is_empty() { return }
       at = stains[number % stains.size]
       tab.click("Put clear between layers {at} and {at + 1}")
@@ -237,6 +251,12 @@ fn expect_agreement(steps: [Step]) {
         column => "{model.listed(model.ticks_with(Tick { against, column })).size}"
       )
     )
+    if model.layers.is_empty() { continue }
+    expect forewarnings(tab, "Add a layer of clear") == model.warnings_for_clear(model.layers.size)
+    for at in model.seams_for_clear() {
+      expect forewarnings(tab, "Put clear between layers {at} and {at + 1}")
+        == model.warnings_for_clear(at)
+    }
   }
 }
 
@@ -277,5 +297,18 @@ test "the page agrees with it on clear at each of three seams that darken" {
 test "the page agrees with it on which ticks a lone color is left with" {
   expect_agreement([
     :tick(0, :cracked), :tick(0, :moves_alike), :tick(1, :quiet), :remove(1), :undo,
+  ])
+}
+
+test "the page agrees with it on clear that her own slips set against a color that's used twice" {
+  stain = Firing { one: :clear, other: :delft, moved_alike: true, darkened: true, cracked: false }
+  expect_agreement([
+    :pin(:delft),
+    :pin(:kingfisher),
+    :file_in_another_tab(Firing { ..stain, one: :kingfisher }),
+    :file_in_another_tab(stain),
+    :file_in_another_tab(Firing { ..stain, other: :kingfisher, cracked: true }),
+    :put_clear(1),
+    :pin(:clear),
   ])
 }
