@@ -51,7 +51,12 @@ pub proof fn each_facet_picks_its_bars(slips: [Slip], layers: [Bar], facet: Face
 }
 
 // The tags on a card or a form go by the same rules as the whole wall's facets.
-pub proof fn a_bar_is_tagged_by_its_slips(slips: [Slip], layers: [Bar], bar: Bar, behavior: Behavior) {
+pub proof fn a_bar_is_tagged_by_its_slips(
+  slips: [Slip],
+  layers: [Bar],
+  bar: Bar,
+  behavior: Behavior,
+) {
   claim Candidate(slips, layers, bar).behaves(:whole_wall, behavior)
     == belongs_under(:against(:whole_wall, behavior), slips, layers, bar)
 }

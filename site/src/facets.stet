@@ -1,7 +1,7 @@
 // The facets: which bars each one fits, which are on offer, and what their counts are.
 import ./bars { Bar, Hue, Opacity, Reheating, Stiffness }
 import ./slips { Slip }
-import ./wall { Reading, Trouble, bars_in, readings }
+import ./wall { Reading, Trouble, bars_in, readings, seam_reading }
 
 pub table Behavior | label: Str {
   quiet            | "Sits quietly"
@@ -51,13 +51,21 @@ fn Facet.is_rival_of(self, other: Facet) -> Bool {
   }
 }
 
-// A bar as it would be if it were the wall's next layer.
+// A bar as it would be if it were a new layer of the wall.
 pub data Candidate { key bar: Bar, readings: List<Reading> }
 
-// The outermost bar can't be pinned, so it has no readings.
+// As the next layer. The outermost bar can't be pinned, so it has no readings.
 pub fn Candidate.new(slips: [Slip], layers: [Bar], bar: Bar) -> Candidate {
   if layers.last() == bar { return Candidate { bar, readings: [] } }
   Candidate { bar, readings: readings(slips, layers, bar) }
+}
+
+// Clear, as a layer just inside the one at `outer`.
+pub fn Candidate.clear_under(slips: [Slip], layers: [Bar], outer: Int) -> Candidate {
+  require 0 < outer < layers.size
+
+  partners = bars_in(layers).filter(partner => partner != :clear)
+  Candidate { bar: :clear, readings: partners.map(it => seam_reading(slips, layers, it, outer)) }
 }
 
 pub fn shelf(slips: [Slip], layers: [Bar]) -> List<Candidate> {

@@ -17,16 +17,16 @@ pub fn layers_shown(tab: BrowserTab) -> List<Text> { tab.texts(css(".layer-name"
 
 pub fn notices(tab: BrowserTab) -> List<Text> { tab.texts(css(".notice strong")) }
 
-// The warnings that are written under a button for clear.
+// The warnings that are written just above a button for clear.
 pub fn forewarnings(tab: BrowserTab, button: Str) -> List<Text> {
   id = tab.attribute(button, "aria-describedby") else return []
-  tab.texts(css("button + #{id} li"))
+  tab.texts(css("#{id}:has(+ button) li"))
 }
 
 pub table SlipQuestion | wording: Str {
-  moved_alike | "Did they move alike?"
-  darkened | "Did they darken where they touched?"
-  cracked | "Did it crack?"
+  moved_alike          | "Did they move alike?"
+  darkened             | "Did they darken where they touched?"
+  cracked              | "Did it crack?"
 }
 
 // Answers every question on the open slip, with no unless it's in `yes_to`.

@@ -1,8 +1,11 @@
 // What the brief promises, proved of the functions that the page calls, for any slips and any wall.
 import ./bars { Bar }
 import ./facets { Behavior, Candidate, filed_under }
-import ./slips { Slip, has_cracked, has_darkened, was_tested }
-import ./wall { Trouble, Warning, next_reading, readings, warnings, with_clear_under, with_layer }
+import ./slips { Slip, findings, has_cracked, has_darkened, order_does_not_matter, was_tested }
+import ./wall {
+  Reading, Trouble, Warning, next_reading, readings, seam_reading, warnings, with_clear_under,
+  with_layer,
+}
 
 // A pair that nobody has tested is marked as untried and as nothing else, touching or not.
 pub proof fn untested_reads_as_untested(slips: [Slip], layers: [Bar], inner: Int, outer: Int) {
@@ -139,6 +142,80 @@ pub proof fn facets_foretell_the_warnings(
 // Whether a warning sets the layer at `outer` against any layer inside it.
 spec fn warns_of(due: [Warning], trouble: Trouble, outer: Size) -> Bool {
   any inner in 0..outer { due.has(Warning { trouble, inner, outer }) }
+}
+
+// Whether a warning sets the layer at `position` against any layer of `color`, on either side.
+spec fn warns_with(
+  due: [Warning],
+  layers: [Bar],
+  position: Size,
+  trouble: Trouble,
+  color: Bar,
+) -> Bool {
+  any other in 0..layers.size {
+    layers[other] == color
+      and due.has(Warning { trouble, inner: min(other, position), outer: max(other, position) })
+  }
+}
+
+// The harm to avoid is a warning that she hears of only after the press. A card, a form or "Add a
+// layer of clear" names a color under a trouble just when the new layer gets that warning with it.
+pub proof fn a_pin_foretells_its_warnings(
+  slips: [Slip],
+  layers: [Bar],
+  bar: Bar,
+  trouble: Trouble,
+  color: Bar,
+) {
+  require layers.last() != bar
+
+  spec after = with_layer(layers, bar)
+  claim Candidate(slips, layers, bar).partners(filed_under(trouble)).has(color)
+    == warns_with(warnings(slips, after), after, layers.size, trouble, color)
+
+  a_layer_is_warned_as_it_reads(slips, after, layers.size, trouble, color)
+}
+
+// So does "Put clear between", for the colors on both sides of it.
+pub proof fn clear_between_foretells_its_warnings(
+  slips: [Slip],
+  layers: [Bar],
+  seam: Size,
+  trouble: Trouble,
+  color: Bar,
+) {
+  require 0 < seam < layers.size
+
+  spec after = with_clear_under(layers, seam)
+  claim Candidate.clear_under(slips, layers, seam).partners(filed_under(trouble)).has(color)
+    == warns_with(warnings(slips, after), after, seam, trouble, color)
+
+  spec reading = seam_reading(slips, layers, color, seam)
+  spec is_partner = layers.has(color) and color != :clear
+  spec candidate = Candidate.clear_under(slips, layers, seam)
+  prove candidate.readings.has(reading) == is_partner
+  prove candidate.partners(filed_under(trouble)).has(color) == (is_partner and reading.has(trouble))
+  prove after[seam - 1] == layers[seam - 1] and after[seam + 1] == layers[seam]
+  prove color == :clear or after.has(color) == layers.has(color)
+  a_layer_is_warned_as_it_reads(slips, after, seam, trouble, color)
+}
+
+proof fn a_layer_is_warned_as_it_reads(
+  slips: [Slip],
+  layers: [Bar],
+  position: Size,
+  trouble: Trouble,
+  color: Bar,
+) {
+  require position < layers.size
+
+  spec bar = layers[position]
+  spec is_touching = layers.get(position - 1) == color or layers.get(position + 1) == color
+  spec reading = Reading { partner: color, is_touching, found: findings(slips, color, bar) }
+  claim warns_with(warnings(slips, layers), layers, position, trouble, color)
+    == (layers.has(color) and color != bar and reading.has(trouble))
+
+  order_does_not_matter(slips, color, bar)
 }
 
 // The claims above look only at the new layer's warnings, which is enough because the rest stay.

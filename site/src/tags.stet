@@ -1,9 +1,10 @@
-// The tags that say how a bar would behave as the next layer.
+// The tags that say how a bar would behave as a new layer.
 import icons { Icon }
 import ./bars { Bar }
-import ./facets { Behavior, Candidate }
+import ./facets { Behavior, Candidate, filed_under }
 import ./logbook
 import ./marks { BehaviorIcon }
+import ./wall { Trouble }
 
 const worst_first: List<Behavior> = [:cracked, :darkens, :untried, :quiet, :moves_alike]
 
@@ -30,6 +31,26 @@ fn wording(candidate: Candidate, behavior: Behavior) -> Text {
     :untried => "Never tried with {names}"
     :quiet | :moves_alike => logbook.label_for(behavior)
   }
+}
+
+// Just the warnings, for a button. They name the bar, since the button may stand by other colors.
+pub view WarningTags(id: HtmlName, candidate: Candidate) {
+  <ul id={id} class="tags">
+    for trouble in Trouble.all {
+      partners = candidate.partners(filed_under(trouble))
+      if partners.is_empty() { continue }
+      <li class="tone-{trouble.name}">
+        <BehaviorIcon behavior={filed_under(trouble)}/>
+        "{candidate.bar.title} {verb_for(trouble)} {titles(partners)}"
+      </li>
+    }
+  </ul>
+}
+
+table verb_for(trouble: Trouble) -> Str {
+  :cracked => "cracked with"
+  :darkens => "darkens on"
+  :untried => "has never been tried with"
 }
 
 fn titles(bars: [Bar]) -> Text { bars.map(bar => bar.title).join(", ") }

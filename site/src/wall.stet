@@ -60,6 +60,15 @@ pub fn readings(slips: [Slip], layers: [Bar], bar: Bar) -> List<Reading> {
   partners.map(partner => next_reading(slips, layers, partner, bar))
 }
 
+// How clear would stand with `partner` if it went just inside the layer at `outer`. There it
+// touches a color on each side.
+pub fn seam_reading(slips: [Slip], layers: [Bar], partner: Bar, outer: Int) -> Reading {
+  require 0 < outer < layers.size
+
+  is_touching = layers[outer - 1] == partner or layers[outer] == partner
+  Reading { partner, is_touching, found: findings(slips, partner, :clear) }
+}
+
 // `inner` and `outer` are positions in the wall.
 pub data Warning { trouble: Trouble, inner: Int, outer: Int }
 

@@ -3,13 +3,14 @@ import icons { Icon }
 import extra/sortable { Sortable }
 import ./bars { Bar }
 import ./cross_section { CrossSection }
-import ./facets { filed_under }
+import ./facets { Candidate, filed_under }
 import ./logbook
 import ./marks { BehaviorIcon, Dot }
 import ./new_slip { NewSlip }
 import ./opened
 import ./piece
 import ./swatch { SwatchKey }
+import ./tags { WarningTags }
 import ./wall { Remark, Trouble, Warning, bars_in }
 
 // The untested pair whose slip she's writing.
@@ -37,7 +38,13 @@ pub view WallPanel() {
       <SwatchKey/>
     } else {
       <Layers/>
-      <button class="small" disabled={not piece.can_pin(:clear)} on.click={piece.pin(:clear)}>
+      <WarningTags id="clear-outermost" candidate={Candidate(logbook.slips, piece.layers, :clear)}/>
+      <button
+        class="small"
+        aria-describedby="clear-outermost"
+        disabled={not piece.can_pin(:clear)}
+        on.click={piece.pin(:clear)}
+      >
         <Icon name={icons.plus}/>"Add a layer of clear"
       </button>
     }
@@ -153,9 +160,14 @@ view WarningNote(warning: Warning) {
         </button>
       }
       if warning.trouble == :darkens and inner != :clear and outer != :clear {
+        <WarningTags
+          id="clear-under-{warning.outer}"
+          candidate={Candidate.clear_under(logbook.slips, piece.layers, warning.outer)}
+        />
         <button
           class="small"
           aria-label="Put clear between layers {place}"
+          aria-describedby="clear-under-{warning.outer}"
           on.click={piece.put_clear_under(warning.outer)}
         >
           "Put clear between"
