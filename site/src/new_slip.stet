@@ -85,7 +85,7 @@ pub view NewSlip(bar: Bar, suggested: Bar? = none, on.close) {
           "Fired on" <input type="date" required max={@today?.text()} value={edit @draft.day}/>
         </label>
       </div>
-      <div class="questions" on.keydown.enter={event.prevent_default()}>
+      <div on.keydown.enter={event.prevent_default()}>
         <YesOrNo
           id="moved-alike"
           question="Did they move alike?"
