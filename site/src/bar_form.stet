@@ -59,7 +59,7 @@ view Answer(question: Str, choices: [Str], ticked: Int) {
 }
 
 view NextLayer(bar: Bar) {
-  live candidate = Candidate(logbook.slips, piece.layers, bar)
+  live candidate = Candidate(logbook.slips, piece.gap, bar)
 
   <div class="ruled">
     if piece.can_pin(bar) {

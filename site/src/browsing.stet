@@ -17,7 +17,7 @@ task forget_dropped_ticks {
 }
 
 // The list and the counts both start from `named`, so the counts allow for the search.
-live candidates = shelf(logbook.slips, piece.layers)
+live candidates = shelf(logbook.slips, piece.gap)
 live sought = search_key(@search)
 live named = @candidates.filter(it => search_key(it.bar.title).contains(@sought))
 pub live shown = @ticks.matching(@named)

@@ -3,14 +3,23 @@
 // and its list wrong together.
 import ./bars { Bar }
 import ./facets { Behavior, Candidate, Facet, Subject, Ticks, shelf, subjects }
+import ./places { Gap }
 import ./slips { Slip, always_moved_alike, has_cracked, has_darkened, was_tested }
 import ./wall { bars_in }
 
-// How `bar`, as the next layer, stands with one color in the wall.
-spec fn pair_is(behavior: Behavior, slips: [Slip], layers: [Bar], pinned: Bar, bar: Bar) -> Bool {
+spec fn stays(gap: Gap, color: Bar) -> Bool { gap.inner.has(color) or gap.outer.has(color) }
+
+spec fn is_beside(gap: Gap, color: Bar) -> Bool {
+  gap.inner.last() == color or gap.outer.first() == color
+}
+
+spec fn is_barred(gap: Gap, bar: Bar) -> Bool { is_beside(gap, bar) or gap.replaced == bar }
+
+// How `bar`, in the gap, stands with one color that stays.
+spec fn pair_is(behavior: Behavior, slips: [Slip], gap: Gap, pinned: Bar, bar: Bar) -> Bool {
   is_tested = was_tested(slips, pinned, bar)
   cracks = has_cracked(slips, pinned, bar)
-  darkens = has_darkened(slips, pinned, bar) and layers.last() == pinned
+  darkens = has_darkened(slips, pinned, bar) and is_beside(gap, pinned)
   match behavior {
     :quiet => is_tested and not cracks and not darkens
     :moves_alike => is_tested and always_moved_alike(slips, pinned, bar)
@@ -21,75 +30,75 @@ spec fn pair_is(behavior: Behavior, slips: [Slip], layers: [Bar], pinned: Bar, b
 }
 
 // Trouble takes one other color in the wall, and praise takes all of them.
-spec fn wall_is(behavior: Behavior, slips: [Slip], layers: [Bar], bar: Bar) -> Bool {
-  with_one = any pinned in layers {
-    pinned != bar and pair_is(behavior, slips, layers, pinned, bar)
+spec fn wall_is(behavior: Behavior, slips: [Slip], gap: Gap, bar: Bar) -> Bool {
+  with_one = any pinned in gap.staying() {
+    pinned != bar and pair_is(behavior, slips, gap, pinned, bar)
   }
 
-  with_all = every pinned in layers {
-    pinned == bar or pair_is(behavior, slips, layers, pinned, bar)
+  with_all = every pinned in gap.staying() {
+    pinned == bar or pair_is(behavior, slips, gap, pinned, bar)
   }
 
   if behavior is :quiet | :moves_alike { with_one and with_all } else { with_one }
 }
 
-spec fn belongs_under(facet: Facet, slips: [Slip], layers: [Bar], bar: Bar) -> Bool {
+spec fn belongs_under(facet: Facet, slips: [Slip], gap: Gap, bar: Bar) -> Bool {
   match facet {
     :hue(hue) => bar.hue == hue
     :opacity(opacity) => bar.opacity == opacity
     :stiffness(stiffness) => bar.stiffness == stiffness
     :reheating(reheating) => bar.reheating == reheating
-    :against(_, _) if layers.last() == bar => false
-    :against(:whole_wall, behavior) => wall_is(behavior, slips, layers, bar)
+    :against(_, _) if is_barred(gap, bar) => false
+    :against(:whole_wall, behavior) => wall_is(behavior, slips, gap, bar)
     :against(:layer(pinned), behavior) =>
-      layers.has(pinned) and pinned != bar and pair_is(behavior, slips, layers, pinned, bar)
+      stays(gap, pinned) and pinned != bar and pair_is(behavior, slips, gap, pinned, bar)
   }
 }
 
-pub proof fn each_facet_picks_its_bars(slips: [Slip], layers: [Bar], facet: Facet, bar: Bar) {
-  claim Candidate(slips, layers, bar).fits(facet) == belongs_under(facet, slips, layers, bar)
+pub proof fn each_facet_picks_its_bars(slips: [Slip], gap: Gap, facet: Facet, bar: Bar) {
+  claim Candidate(slips, gap, bar).fits(facet) == belongs_under(facet, slips, gap, bar)
 }
 
 // The tags on a card or a form go by the same rules as the whole wall's facets.
 pub proof fn a_bar_is_tagged_by_its_slips(
   slips: [Slip],
-  layers: [Bar],
+  gap: Gap,
   bar: Bar,
   behavior: Behavior,
 ) {
-  claim Candidate(slips, layers, bar).behaves(:whole_wall, behavior)
-    == belongs_under(:against(:whole_wall, behavior), slips, layers, bar)
+  claim Candidate(slips, gap, bar).behaves(:whole_wall, behavior)
+    == belongs_under(:against(:whole_wall, behavior), slips, gap, bar)
 }
 
 // A tag such as "Cracked with Canary" names all the colors that it should, and no others.
 pub proof fn tags_name_the_right_colors(
   slips: [Slip],
-  layers: [Bar],
+  gap: Gap,
   bar: Bar,
   behavior: Behavior,
   pinned: Bar,
 ) {
-  spec candidate = Candidate(slips, layers, bar)
-  spec is_partner = layers.has(pinned) and pinned != bar and layers.last() != bar
+  spec candidate = Candidate(slips, gap, bar)
+  spec is_partner = stays(gap, pinned) and pinned != bar and not is_barred(gap, bar)
   claim candidate.partners(behavior).has(pinned)
-    == (is_partner and pair_is(behavior, slips, layers, pinned, bar))
+    == (is_partner and pair_is(behavior, slips, gap, pinned, bar))
   claim candidate.kept_apart_from().has(pinned)
-    == (is_partner and has_darkened(slips, pinned, bar) and layers.last() != pinned)
+    == (is_partner and has_darkened(slips, pinned, bar) and not is_beside(gap, pinned))
 }
 
 // Of the bars that a search by name leaves, the catalog lists just those that belong under every
 // tick.
-pub proof fn the_list_is_right(slips: [Slip], layers: [Bar], named: [Candidate], ticks: Ticks) {
-  require every candidate in named { shelf(slips, layers).has(candidate) }
+pub proof fn the_list_is_right(slips: [Slip], gap: Gap, named: [Candidate], ticks: Ticks) {
+  require every candidate in named { shelf(slips, gap).has(candidate) }
   claim ticks.matching(named)
-    == named.filter(it => ticks.facets.all(facet => belongs_under(facet, slips, layers, it.bar)))
+    == named.filter(it => ticks.facets.all(facet => belongs_under(facet, slips, gap, it.bar)))
 
   prove every candidate in named {
     every facet in ticks.facets {
-      candidate.fits(facet) == belongs_under(facet, slips, layers, candidate.bar)
+      candidate.fits(facet) == belongs_under(facet, slips, gap, candidate.bar)
     }
   } by {
-    each_facet_picks_its_bars(slips, layers, facet, candidate.bar)
+    each_facet_picks_its_bars(slips, gap, facet, candidate.bar)
   }
 }
 
@@ -97,18 +106,18 @@ pub proof fn the_list_is_right(slips: [Slip], layers: [Bar], named: [Candidate],
 pub proof fn one_bad_slip_withholds_praise(
   slips: [Slip],
   slip: Slip,
-  layers: [Bar],
+  gap: Gap,
   pinned: Bar,
   bar: Bar,
   subject: Subject,
 ) {
-  require slips.has(slip) and slip.is_for(pinned, bar) and layers.has(pinned)
+  require slips.has(slip) and slip.is_for(pinned, bar) and stays(gap, pinned)
   require subject == :whole_wall or subject == :layer(pinned)
 
-  spec candidate = Candidate(slips, layers, bar)
+  spec candidate = Candidate(slips, gap, bar)
   claim if candidate.fits(:against(subject, :moves_alike)) { slip.moved_alike }
   claim if candidate.fits(:against(subject, :quiet)) {
-    not slip.cracked and not (slip.darkened and layers.last() == pinned)
+    not slip.cracked and not (slip.darkened and is_beside(gap, pinned))
   }
 }
 
@@ -173,20 +182,20 @@ pub proof fn no_tick_is_out_of_sight(layers: [Bar], ticks: Ticks, facet: Facet) 
   }
 }
 
-// The harm to avoid is a list that widens unasked. While a color is in the wall, the list keeps to
+// The harm to avoid is a list that widens unasked. While a color would stay, the list keeps to
 // what she ticked for it.
 pub proof fn a_colors_tick_lasts_as_long_as_it_does(
   slips: [Slip],
-  layers: [Bar],
+  gap: Gap,
   ticks: Ticks,
   pinned: Bar,
   behavior: Behavior,
   bar: Bar,
 ) {
-  require layers.has(pinned) and ticks.facets.has(:against(:layer(pinned), behavior))
-  require every facet in ticks.fitted_to(layers).facets { belongs_under(facet, slips, layers, bar) }
-  claim pair_is(behavior, slips, layers, pinned, bar)
+  require stays(gap, pinned) and ticks.facets.has(:against(:layer(pinned), behavior))
+  require every facet in ticks.fitted_to(gap.staying()).facets { belongs_under(facet, slips, gap, bar) }
+  claim pair_is(behavior, slips, gap, pinned, bar)
 
-  no_tick_is_out_of_sight(layers, ticks, :against(:layer(pinned), behavior))
-  no_tick_is_out_of_sight(layers, ticks, :against(:whole_wall, behavior))
+  no_tick_is_out_of_sight(gap.staying(), ticks, :against(:layer(pinned), behavior))
+  no_tick_is_out_of_sight(gap.staying(), ticks, :against(:whole_wall, behavior))
 }

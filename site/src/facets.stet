@@ -1,7 +1,8 @@
 // The facets: which bars each one fits, which are on offer, and what their counts are.
 import ./bars { Bar, Hue, Opacity, Reheating, Stiffness }
+import ./places { Gap }
 import ./slips { Slip }
-import ./wall { Reading, Trouble, bars_in, readings, seam_reading }
+import ./wall { Reading, Trouble, bars_in, readings }
 
 pub table Behavior | label: Str {
   quiet            | "Sits quietly"
@@ -54,25 +55,24 @@ fn Facet.is_rival_of(self, other: Facet) -> Bool {
 // A bar as it would be if it were a new layer of the wall.
 pub data Candidate { key bar: Bar, readings: List<Reading> }
 
-// As the next layer. The outermost bar can't be pinned, so it has no readings.
-pub fn Candidate.new(slips: [Slip], layers: [Bar], bar: Bar) -> Candidate {
-  if layers.last() == bar { return Candidate { bar, readings: [] } }
-  Candidate { bar, readings: readings(slips, layers, bar) }
+// A bar that can't be pinned in the gap has no readings.
+pub fn Candidate.new(slips: [Slip], gap: Gap, bar: Bar) -> Candidate {
+  if not gap.admits(bar) { return Candidate { bar, readings: [] } }
+  Candidate { bar, readings: readings(slips, gap, bar) }
 }
 
 // Clear, as a layer just inside the one at `outer`.
 pub fn Candidate.clear_under(slips: [Slip], layers: [Bar], outer: Int) -> Candidate {
   require 0 < outer < layers.size
 
-  partners = bars_in(layers).filter(partner => partner != :clear)
-  Candidate { bar: :clear, readings: partners.map(it => seam_reading(slips, layers, it, outer)) }
+  Candidate { bar: :clear, readings: readings(slips, Gap(layers, :under(outer)), :clear) }
 }
 
-pub fn shelf(slips: [Slip], layers: [Bar]) -> List<Candidate> {
+pub fn shelf(slips: [Slip], gap: Gap) -> List<Candidate> {
   claim result.map(candidate => candidate.bar) == Bar.all
-  claim every candidate in result { candidate == Candidate(slips, layers, candidate.bar) }
+  claim every candidate in result { candidate == Candidate(slips, gap, candidate.bar) }
 
-  Bar.all.map(bar => Candidate(slips, layers, bar))
+  Bar.all.map(bar => Candidate(slips, gap, bar))
 }
 
 fn Subject.covers(self, reading: Reading) -> Bool {

@@ -2,7 +2,7 @@ import ./shoebox { studio_slips }
 
 fn blues(layers: [Bar], subject: Subject, behavior: Behavior) -> List<Bar> {
   ticks = Ticks().choosing(:hue(:blue)).choosing(:against(subject, behavior))
-  ticks.matching(shelf(studio_slips, layers)).map(candidate => candidate.bar)
+  ticks.matching(shelf(studio_slips, Gap(layers, :outside))).map(candidate => candidate.bar)
 }
 
 test "the blues are sorted by how they'd sit on Canary" {

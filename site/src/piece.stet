@@ -4,6 +4,7 @@ import extra/undo
 import widgets/toasts
 import ./bars { Bar }
 import ./logbook
+import ./places { Gap }
 import ./saved_wall { SavedWall }
 import ./wall
 
@@ -21,12 +22,12 @@ pub live is_unsaved = @saved.has_failed
 pub live warnings = wall.warnings(logbook.slips, @layers)
 pub live remarks = wall.remarks(logbook.slips, @layers)
 pub live can_undo = @history.can_undo()
+pub live gap = Gap(@layers, :outside)
 
-// A bar on top of itself would be the same layer, only thicker.
-pub fn can_pin(bar: Bar) -> Bool { @layers.last() != bar }
+pub fn can_pin(bar: Bar) -> Bool { @gap.admits(bar) }
 
 pub fn pin(bar: Bar) {
-  if can_pin(bar) { change_to(wall.with_layer(@layers, bar)) }
+  if can_pin(bar) { change_to(@gap.filled_with(bar)) }
 }
 
 pub fn unpin(position: Int) {

@@ -1,11 +1,9 @@
 // What the brief promises, proved of the functions that the page calls, for any slips and any wall.
 import ./bars { Bar }
 import ./facets { Behavior, Candidate, filed_under }
+import ./places { Gap, Place }
 import ./slips { Slip, findings, has_cracked, has_darkened, order_does_not_matter, was_tested }
-import ./wall {
-  Reading, Trouble, Warning, next_reading, readings, seam_reading, warnings, with_clear_under,
-  with_layer,
-}
+import ./wall { Reading, Trouble, Warning, reading_in, warnings, with_clear_under }
 
 // A pair that nobody has tested is marked as untried and as nothing else, touching or not.
 pub proof fn untested_reads_as_untested(slips: [Slip], layers: [Bar], inner: Int, outer: Int) {
@@ -89,15 +87,15 @@ pub proof fn clear_brings_its_own_warnings(
 // layer is enough to keep a bar from being praised against the whole wall.
 pub proof fn facets_never_guess(
   slips: [Slip],
-  layers: [Bar],
+  gap: Gap,
   pinned: Bar,
   bar: Bar,
   behavior: Behavior,
 ) {
-  require layers.has(pinned) and pinned != bar and layers.last() != bar
+  require gap.staying().has(pinned) and pinned != bar and gap.admits(bar)
   require not was_tested(slips, pinned, bar)
 
-  spec candidate = Candidate(slips, layers, bar)
+  spec candidate = Candidate(slips, gap, bar)
   claim candidate.fits(:against(:layer(pinned), behavior)) == (behavior == :untried)
   claim candidate.fits(:against(:whole_wall, :untried))
   claim not candidate.fits(:against(:whole_wall, :quiet))
@@ -106,42 +104,32 @@ pub proof fn facets_never_guess(
 
 // The harm to avoid is a ruined vase that the catalog recommended. A bar is said to sit quietly
 // just when pinning it would bring no warning at all.
-pub proof fn a_quiet_bar_is_safe(slips: [Slip], layers: [Bar], bar: Bar) {
-  require not layers.is_empty() and layers.last() != bar
+pub proof fn a_quiet_bar_is_safe(slips: [Slip], gap: Gap, bar: Bar) {
+  require not gap.staying().is_empty() and gap.admits(bar)
 
-  spec due = warnings(slips, with_layer(layers, bar))
-  claim Candidate(slips, layers, bar).fits(:against(:whole_wall, :quiet))
-    == every warning in due { warning.outer != layers.size }
+  spec due = warnings(slips, gap.filled_with(bar))
+  claim Candidate(slips, gap, bar).fits(:against(:whole_wall, :quiet))
+    == every warning in due { warning.inner != gap.inner.size and warning.outer != gap.inner.size }
 
-  facets_foretell_the_warnings(slips, layers, bar, :cracked)
-  facets_foretell_the_warnings(slips, layers, bar, :darkens)
-  facets_foretell_the_warnings(slips, layers, bar, :untried)
+  facets_foretell_the_warnings(slips, gap, bar, :cracked)
+  facets_foretell_the_warnings(slips, gap, bar, :darkens)
+  facets_foretell_the_warnings(slips, gap, bar, :untried)
 }
 
 // A bar is filed under a trouble just when pinning it would bring that warning.
-pub proof fn facets_foretell_the_warnings(
-  slips: [Slip],
-  layers: [Bar],
-  bar: Bar,
-  trouble: Trouble,
-) {
-  require layers.last() != bar
+pub proof fn facets_foretell_the_warnings(slips: [Slip], gap: Gap, bar: Bar, trouble: Trouble) {
+  require gap.admits(bar)
 
-  spec due = warnings(slips, with_layer(layers, bar))
-  claim Candidate(slips, layers, bar).fits(:against(:whole_wall, filed_under(trouble)))
-    == warns_of(due, trouble, layers.size)
-
-  prove every inner in 0..layers.size {
-    due.has(Warning { trouble, inner, outer: layers.size })
-      == (layers[inner] != bar
-        and next_reading(slips, layers, layers[inner], bar).has(trouble)
-        and (trouble != :darkens or inner == layers.size - 1))
-  }
+  spec due = warnings(slips, gap.filled_with(bar))
+  claim Candidate(slips, gap, bar).fits(:against(:whole_wall, filed_under(trouble)))
+    == warns_of(due, trouble, gap.inner.size)
 }
 
-// Whether a warning sets the layer at `outer` against any layer inside it.
-spec fn warns_of(due: [Warning], trouble: Trouble, outer: Size) -> Bool {
-  any inner in 0..outer { due.has(Warning { trouble, inner, outer }) }
+// Whether a warning sets the layer at `position` against any other, on either side.
+spec fn warns_of(due: [Warning], trouble: Trouble, position: Int) -> Bool {
+  any warning in due {
+    warning.trouble == trouble and (warning.inner == position or warning.outer == position)
+  }
 }
 
 // Whether a warning sets the layer at `position` against any layer of `color`, on either side.
@@ -162,18 +150,18 @@ spec fn warns_with(
 // layer of clear" names a color under a trouble just when the new layer gets that warning with it.
 pub proof fn a_pin_foretells_its_warnings(
   slips: [Slip],
-  layers: [Bar],
+  gap: Gap,
   bar: Bar,
   trouble: Trouble,
   color: Bar,
 ) {
-  require layers.last() != bar
+  require gap.admits(bar)
 
-  spec after = with_layer(layers, bar)
-  claim Candidate(slips, layers, bar).partners(filed_under(trouble)).has(color)
-    == warns_with(warnings(slips, after), after, layers.size, trouble, color)
+  spec after = gap.filled_with(bar)
+  claim Candidate(slips, gap, bar).partners(filed_under(trouble)).has(color)
+    == warns_with(warnings(slips, after), after, gap.inner.size, trouble, color)
 
-  a_layer_is_warned_as_it_reads(slips, after, layers.size, trouble, color)
+  a_layer_is_warned_as_it_reads(slips, after, gap.inner.size, trouble, color)
 }
 
 // So does "Put clear between", for the colors on both sides of it.
@@ -190,7 +178,7 @@ pub proof fn clear_between_foretells_its_warnings(
   claim Candidate.clear_under(slips, layers, seam).partners(filed_under(trouble)).has(color)
     == warns_with(warnings(slips, after), after, seam, trouble, color)
 
-  spec reading = seam_reading(slips, layers, color, seam)
+  spec reading = reading_in(slips, Gap(layers, :under(seam)), color, :clear)
   spec is_partner = layers.has(color) and color != :clear
   spec candidate = Candidate.clear_under(slips, layers, seam)
   prove candidate.readings.has(reading) == is_partner
@@ -218,14 +206,52 @@ proof fn a_layer_is_warned_as_it_reads(
   order_does_not_matter(slips, color, bar)
 }
 
-// The claims above look only at the new layer's warnings, which is enough because the rest stay.
+// A pin puts the bar at the place that she chose, and takes out no layer but the one it replaces.
+pub proof fn a_pin_goes_to_its_place(layers: [Bar], place: Place, bar: Bar) {
+  require place.is_in(layers)
+
+  spec gap = Gap(layers, place)
+  spec after = gap.filled_with(bar)
+  spec at = gap.inner.size
+  claim match place {
+    :outside => at == layers.size and after == layers + [bar]
+    :under(position) => at == position and after == layers[..at] + [bar] + layers[at..]
+    :instead_of(position) => at == position and after == layers[..at] + [bar] + layers[at + 1..]
+  }
+
+  // It's refused just if the bar would be beside itself or replace itself.
+  claim gap.admits(bar)
+    == (after.get(at - 1) != bar
+      and after.get(at + 1) != bar
+      and not (place is :instead_of(position) and layers[position] == bar))
+}
+
+// Where the layer at `position` was, before a bar went in at `place`.
+spec fn before_pin(position: Int, place: Place) -> Int {
+  if place is :under(seam) and position > seam { position - 1 } else { position }
+}
+
+// The claims above look only at the new layer's warnings, which is enough because a pin adds none
+// among the other layers. It lifts only a darkening between the two that it parts.
 pub proof fn pinning_keeps_the_other_warnings(
   slips: [Slip],
   layers: [Bar],
+  place: Place,
   bar: Bar,
   warning: Warning,
 ) {
-  require warning.outer != layers.size
-  claim warnings(slips, with_layer(layers, bar)).has(warning)
-    == warnings(slips, layers).has(warning)
+  require place.is_in(layers)
+
+  spec gap = Gap(layers, place)
+  spec earlier = Warning {
+    trouble: warning.trouble,
+    inner: before_pin(warning.inner, place),
+    outer: before_pin(warning.outer, place),
+  }
+
+  spec is_parted = warning.trouble == :darkens and place is :under(seam) and earlier.outer == seam
+  claim if warning.inner != gap.inner.size and warning.outer != gap.inner.size {
+    warnings(slips, gap.filled_with(bar)).has(warning)
+      == (warnings(slips, layers).has(earlier) and not is_parted)
+  }
 }

@@ -1,5 +1,6 @@
 // The rules of a vessel's wall, which is a list of layers from the inside out.
 import ./bars { Bar }
+import ./places { Gap }
 import ./slips { Findings, Slip, findings, has_cracked, has_darkened, was_tested }
 
 // The worst comes first.
@@ -39,34 +40,25 @@ pub fn bars_in(layers: [Bar]) -> List<Bar> {
   bars
 }
 
-// How `bar` would stand with `partner`, which is in the wall, if it were the next layer.
-pub fn next_reading(slips: [Slip], layers: [Bar], partner: Bar, bar: Bar) -> Reading {
-  Reading { partner, is_touching: layers.last() == partner, found: findings(slips, partner, bar) }
+// How `bar` would stand with `partner`, which stays in the wall, if it went in the gap.
+pub fn reading_in(slips: [Slip], gap: Gap, partner: Bar, bar: Bar) -> Reading {
+  Reading { partner, is_touching: gap.touches(partner), found: findings(slips, partner, bar) }
 }
 
-// The same for each other bar in the wall.
-pub fn readings(slips: [Slip], layers: [Bar], bar: Bar) -> List<Reading> {
-  claim every partner in layers {
-    partner == bar or result.has(next_reading(slips, layers, partner, bar))
+// The same for each other bar that stays.
+pub fn readings(slips: [Slip], gap: Gap, bar: Bar) -> List<Reading> {
+  claim every partner in gap.staying() {
+    partner == bar or result.has(reading_in(slips, gap, partner, bar))
   }
 
   claim every reading in result {
     reading.partner != bar
-      and layers.has(reading.partner)
-      and reading == next_reading(slips, layers, reading.partner, bar)
+      and gap.staying().has(reading.partner)
+      and reading == reading_in(slips, gap, reading.partner, bar)
   }
 
-  partners = bars_in(layers).filter(partner => partner != bar)
-  partners.map(partner => next_reading(slips, layers, partner, bar))
-}
-
-// How clear would stand with `partner` if it went just inside the layer at `outer`. There it
-// touches a color on each side.
-pub fn seam_reading(slips: [Slip], layers: [Bar], partner: Bar, outer: Int) -> Reading {
-  require 0 < outer < layers.size
-
-  is_touching = layers[outer - 1] == partner or layers[outer] == partner
-  Reading { partner, is_touching, found: findings(slips, partner, :clear) }
+  partners = bars_in(gap.staying()).filter(partner => partner != bar)
+  partners.map(partner => reading_in(slips, gap, partner, bar))
 }
 
 // `inner` and `outer` are positions in the wall.
@@ -131,13 +123,6 @@ pub fn with_clear_under(layers: [Bar], outer: Int) -> List<Bar> {
   claim result[..outer] + result[outer + 1..] == layers
 
   layers[..outer] + [Bar.clear] + layers[outer..]
-}
-
-// The wall with `bar` on its outside.
-pub fn with_layer(layers: [Bar], bar: Bar) -> List<Bar> {
-  claim result.size == layers.size + 1 and result[..layers.size] == layers and result.last() == bar
-
-  layers + [bar]
 }
 
 // Something that's worth knowing about two bars in the wall, and falls short of a warning.

@@ -1,4 +1,5 @@
 import time
+import ./places { Place }
 
 const day = time.Date { year: 2025, month: 3, day: 1 }
 
@@ -42,9 +43,23 @@ test "the worst warnings come first" {
 }
 
 test "a bar that's in the wall twice is read once, and touches if it's outermost" {
-  found = readings(box, [:canary, :clear, :canary], :kingfisher)
+  found = readings(box, Gap([:canary, :clear, :canary], :outside), :kingfisher)
   expect found.map(reading => (reading.partner, reading.has(:darkens)))
     == [(:canary, true), (:clear, false)]
-  expect readings(box, [:canary, :clear], :kingfisher).map(reading => reading.is_kept_apart())
+  expect readings(box, Gap([:canary, :clear], :outside), :kingfisher)
+      .map(reading => reading.is_kept_apart())
     == [true, false]
+}
+
+fn touched(layers: [Bar], place: Place) -> List<(Bar, Bool)> {
+  readings(box, Gap(layers, place), :lapis).map(reading => (reading.partner, reading.is_touching))
+}
+
+test "a bar is read against the layers that stay, and touches the one on each side" {
+  layers: List<Bar> = [:canary, :delft, :clear]
+  expect touched(layers, :under(0)) == [(:canary, true), (:delft, false), (:clear, false)]
+  expect touched(layers, :under(2)) == [(:canary, false), (:delft, true), (:clear, true)]
+  expect touched(layers, :instead_of(1)) == [(:canary, true), (:clear, true)]
+  expect touched([:canary, :delft, :canary], :instead_of(0)) == [(:delft, true), (:canary, false)]
+  expect touched([:canary], :instead_of(0)).is_empty()
 }

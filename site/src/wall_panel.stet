@@ -38,7 +38,7 @@ pub view WallPanel() {
       <SwatchKey/>
     } else {
       <Layers/>
-      <WarningTags id="clear-outermost" candidate={Candidate(logbook.slips, piece.layers, :clear)}/>
+      <WarningTags id="clear-outermost" candidate={Candidate(logbook.slips, piece.gap, :clear)}/>
       <button
         class="small"
         aria-describedby="clear-outermost"
