@@ -7,6 +7,7 @@ import ./marks { Tick }
 import ./opened
 import ./pairings { Pairings }
 import ./piece
+import ./pin_words { pin_text }
 import ./logbook
 import ./swatch { Swatch }
 import ./tags { Tags }
@@ -40,7 +41,7 @@ pub view BarForm(bar: Bar) {
       choices={Reheating.all.map(it => it.label)}
       ticked={Int(bar.reheating)}
     />
-    <NextLayer bar={bar}/>
+    <AsLayer bar={bar}/>
     <Pairings bar={bar}/>
   </dialog.Dialog>
 }
@@ -58,25 +59,27 @@ view Answer(question: Str, choices: [Str], ticked: Int) {
   </div>
 }
 
-view NextLayer(bar: Bar) {
+view AsLayer(bar: Bar) {
   live candidate = Candidate(logbook.slips, piece.gap, bar)
 
   <div class="ruled">
-    if piece.can_pin(bar) {
-      <span class="typed">"As layer {piece.layers.size + 1}"</span>
+    if piece.can_pin(bar) or piece.place != :outside {
+      <span class="typed">"As layer {piece.gap.layer_number()}"</span>
       <div class="answers outlook">
-        if piece.layers.is_empty() {
+        if piece.staying.is_empty() {
           <span class="handwriting">"Nothing to fight with yet."</span>
         }
         <Tags candidate={@candidate}/>
         <button
           class="primary small"
+          disabled={not piece.can_pin(bar)}
           on.click={
             piece.pin(bar)
             opened.close()
           }
         >
-          <Icon name={icons.pin}/>"Pin to the wall"
+          <Icon name={icons.pin}/>
+          if piece.place == :outside { "Pin to the wall" } else { {pin_text(piece.gap, bar)} }
         </button>
       </div>
     } else {

@@ -1,5 +1,5 @@
 // The facets that appear once something is pinned: a line of boxes for the whole wall, and one for
-// each color in it.
+// each color that would stay in it.
 import ./browsing
 import ./facet_boxes { FacetBox }
 import ./facets { Behavior, Facet, Subject, subjects }
@@ -8,14 +8,16 @@ import ./marks { BehaviorIcon, Dot }
 import ./piece
 
 pub view BehaviorFacets() {
-  live offered = subjects(piece.layers)
+  live offered = subjects(piece.staying)
 
-  if @offered.is_empty() {
+  if piece.layers.is_empty() {
     <p class="hint">"Pin a color, and boxes appear here for how the others behave against it."</p>
+  } else if @offered.is_empty() {
+    <p class="hint">"No other layer would stay, so there’s nothing to fight with."</p>
   } else {
-    <div class="behaviors" role="group" aria-label="Behavior as the next layer">
+    <div class="behaviors" role="group" aria-label="Behavior as layer {piece.gap.layer_number()}">
       <div class="line headings" aria-hidden="true">
-        <span class="typed subject">"As layer {piece.layers.size + 1}, against…"</span>
+        <span class="typed subject">"As layer {piece.gap.layer_number()}, against…"</span>
         for behavior in Behavior.all {
           <span class="heading tone-{behavior.name}">
             <BehaviorIcon behavior={behavior}/>{logbook.label_for(behavior)}
@@ -33,7 +35,7 @@ view Line(subject: Subject, is_alone: Bool) {
   // A wall of one color goes by that color's name.
   live bar = match subject {
     :layer(pinned) => some(pinned)
-    :whole_wall => if is_alone { piece.layers.first() } else { none }
+    :whole_wall => if is_alone { piece.staying.first() } else { none }
   }
 
   live name: Text = @bar?.title else "The whole wall"
@@ -42,7 +44,9 @@ view Line(subject: Subject, is_alone: Bool) {
     <span class="subject name">
       if @bar is some(pinned) { <Dot bar={pinned}/> }
       {@name}
-      if not is_alone and @bar == piece.layers.last() { <small>"touches"</small> }
+      if not is_alone and @bar is some(pinned) and piece.gap.touches(pinned) {
+        <small>"touches"</small>
+      }
     </span>
     for behavior in Behavior.all {
       <Cell subject={subject} name={@name} behavior={behavior}/>

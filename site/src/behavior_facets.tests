@@ -1,11 +1,7 @@
 import test_tabs { BrowserTab, css }
-import ./helpers { bars_shown, count_beside, open_with }
+import ./helpers { bars_shown, count_beside, open_with, tags_on }
 
 with test_tabs
-
-fn tags_on(tab: BrowserTab, title: Str) -> List<Text> {
-  tab.texts(css(".bar-card:has([aria-label=\"Pin {title}\"]) .tags li"))
-}
 
 test "she pins her yellow, and hunts for a blue that will sit quietly on it" {
   tab = open_with([])

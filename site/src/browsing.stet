@@ -7,11 +7,11 @@ import ./logbook
 
 pub var search = ""
 var chosen = Ticks()
-pub live ticks = @chosen.fitted_to(piece.layers)
+pub live ticks = @chosen.fitted_to(piece.staying)
 
 // A tick that went with its layer shouldn't surprise her by coming back.
 task forget_dropped_ticks {
-  restart on piece.layers
+  restart on piece.staying
 
   @chosen = @ticks
 }

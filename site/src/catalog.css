@@ -36,8 +36,9 @@ h3 { margin: -0.8rem 0 0; font: 600 1.1rem/1.25 var(--font-heading) }
 
 .traits { margin: 0.1rem 0 0.5rem; font-size: 0.75rem; line-height: 1.35; color: var(--pencil) }
 .is-pinned { outline: 2px solid var(--ink); outline-offset: -1px }
-.pin { position: relative; margin-top: auto; border: 1px solid var(--rule); background: none; box-shadow: none }
-.pin:hover:enabled { background: var(--ink); color: var(--paper) }
+.pins { position: relative; display: grid; gap: 0.3rem; margin-top: auto }
+.pins button { height: auto; padding: 0.2rem 0.3rem; border: 1px solid var(--rule); background: none; box-shadow: none; white-space: normal }
+.pins button:hover:enabled { background: var(--ink); color: var(--paper) }
 .in-wall { margin: 0 0 0.55rem; color: var(--ink) }
 
 /* This keeps a focused button clear of the facets that stick to the top. */

@@ -7,6 +7,7 @@ import ./facets { Candidate }
 import ./tags { Tags }
 import ./opened
 import ./piece
+import ./pin_words { pin_label, pin_text }
 import ./swatch { Swatch, SwatchKey }
 
 pub view Catalog() {
@@ -57,14 +58,24 @@ view Card(candidate: Candidate) {
     </p>
     if piece.layers.has(bar) { <p class="typed in-wall">"In the wall"</p> }
     <Tags candidate={candidate}/>
+    <PinButtons candidate={candidate}/>
+  </li>
+}
+
+// A pin may send the place back to the outside. The key then gives the card a new button, so that
+// the second half of a double click doesn't pin there too. The tabindex keeps the focus on the card.
+view PinButtons(candidate: Candidate) {
+  bar = candidate.bar
+
+  <div class="pins" tabindex="-1">
     <button
+      key={piece.gap.is_outside()}
       class="small pin"
-      aria-label="Pin {bar.title}"
+      aria-label={pin_label(piece.gap, bar)}
       disabled={not piece.can_pin(bar)}
       on.click={piece.pin(bar)}
     >
-      <Icon name={icons.pin}/>
-      if piece.can_pin(bar) { "Pin as layer {piece.layers.size + 1}" } else { "Pinned outermost" }
+      <Icon name={icons.pin}/>{pin_text(piece.gap, bar)}
     </button>
-  </li>
+  </div>
 }

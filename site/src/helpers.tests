@@ -1,4 +1,4 @@
-import test_tabs { BrowserTab, css, open_tab }
+import test_tabs { BrowserTab, css, open_tab, role, wait }
 
 pub fn bars_shown(tab: BrowserTab) -> List<Text> { tab.texts(css(".bar-card h3")) }
 
@@ -16,6 +16,24 @@ pub fn open_with(layers: [Str]) -> BrowserTab {
 pub fn layers_shown(tab: BrowserTab) -> List<Text> { tab.texts(css(".layer-name")) }
 
 pub fn notices(tab: BrowserTab) -> List<Text> { tab.texts(css(".notice strong")) }
+
+pub fn on_card(title: Str, selector: Str) -> Text {
+  css(".bar-card:has([aria-label=\"Open {title}\"]) {selector}")
+}
+
+pub fn tags_on(tab: BrowserTab, title: Str) -> List<Text> { tab.texts(on_card(title, ".tags li")) }
+
+// The waits keep two clicks in one spot from being taken for a double one.
+pub fn hunt(tab: BrowserTab, place: Str) {
+  wait(1s)
+  tab.click(css(".place-picker"))
+  tab.click(role(:option, place))
+  wait(1s)
+}
+
+pub fn place_shown(tab: BrowserTab) -> Text {
+  tab.texts(css(".place-picker"))[0].strip_prefix("Hunting ") else panic("it names the place")
+}
 
 // The warnings that are written just above a button for clear.
 pub fn forewarnings(tab: BrowserTab, button: Str) -> List<Text> {

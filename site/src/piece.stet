@@ -4,14 +4,22 @@ import extra/undo
 import widgets/toasts
 import ./bars { Bar }
 import ./logbook
-import ./places { Gap }
+import ./places { Gap, Place }
 import ./saved_wall { SavedWall }
 import ./wall
 
 var history = undo.History<List<Bar>>.new()
 
+// Where she's hunting. It names a position, so every change to the wall has to set it again.
+pub var place = Place.outside
+
 live saved =
-  storage.slot("wall", SavedWall {}, from_text: read_saved, on.outside_change: @history.clear())
+  storage.slot("wall", SavedWall {}, from_text: read_saved, on.outside_change: catch_up())
+
+fn catch_up() {
+  @history.clear()
+  @place = :outside
+}
 
 // A slot starts afresh if its reader gives none, so this one never does.
 fn read_saved(text: Str) -> SavedWall? { SavedWall.from_text(text) }
@@ -22,12 +30,21 @@ pub live is_unsaved = @saved.has_failed
 pub live warnings = wall.warnings(logbook.slips, @layers)
 pub live remarks = wall.remarks(logbook.slips, @layers)
 pub live can_undo = @history.can_undo()
-pub live gap = Gap(@layers, :outside)
+pub live gap = Gap(@layers, @place)
+pub live staying = @gap.staying()
+pub live outside = Gap(@layers, :outside)
+
+pub fn hunt_at(next: Place) { @place = next }
 
 pub fn can_pin(bar: Bar) -> Bool { @gap.admits(bar) }
 
+// After a replacement the place stays, so that she can try another.
 pub fn pin(bar: Bar) {
-  if can_pin(bar) { change_to(@gap.filled_with(bar)) }
+  if can_pin(bar) { change_to(@gap.filled_with(bar), keeps_place: @place is :instead_of(_)) }
+}
+
+pub fn put_clear_outside() {
+  if @outside.admits(:clear) { change_to(@outside.filled_with(:clear)) }
 }
 
 pub fn unpin(position: Int) {
@@ -52,14 +69,14 @@ pub fn undo_change() {
   if @history.undo(edit earlier) { save(earlier) }
 }
 
-fn change_to(next: List<Bar>) {
+fn change_to(next: List<Bar>, keeps_place: Bool = false) {
   if next == @layers { return }
   @history.record(@layers)
-  save(next)
+  save(next, keeps_place)
 }
 
 // A tab that was frozen may not have heard of another's save. Then it only catches up.
-fn save(next: List<Bar>) {
+fn save(next: List<Bar>, keeps_place: Bool = false) {
   seen = copy @layers
   was_current = @saved.change(it => {
     if it.layers != seen { return false }
@@ -67,6 +84,7 @@ fn save(next: List<Bar>) {
     true
   })
 
+  if not (was_current and keeps_place) { @place = :outside }
   if not was_current {
     toasts.show("Another tab had changed the wall, so that wasn’t done.", kind: :warning)
   }

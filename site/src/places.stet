@@ -30,6 +30,11 @@ pub fn Gap.new(layers: [Bar], place: Place) -> Gap {
 
 pub fn Gap.staying(self) -> List<Bar> { @inner + @outer }
 
+pub fn Gap.is_outside(self) -> Bool { @replaced is none and @outer.is_empty() }
+
+// The number that a layer in the gap would have. She counts from 1.
+pub fn Gap.layer_number(self) -> Int { @inner.size + 1 }
+
 pub fn Gap.touches(self, color: Bar) -> Bool { @inner.last() == color or @outer.first() == color }
 
 // A bar beside itself would be the same layer, only thicker, and one in its own place no change.

@@ -4,6 +4,7 @@ import extra/sortable { Sortable }
 import ./bars { Bar }
 import ./cross_section { CrossSection }
 import ./facets { Candidate, filed_under }
+import ./hunt { PlacePicker }
 import ./logbook
 import ./marks { BehaviorIcon, Dot }
 import ./new_slip { NewSlip }
@@ -37,13 +38,17 @@ pub view WallPanel() {
       </button>
       <SwatchKey/>
     } else {
+      <PlacePicker/>
       <Layers/>
-      <WarningTags id="clear-outermost" candidate={Candidate(logbook.slips, piece.gap, :clear)}/>
+      <WarningTags
+        id="clear-outermost"
+        candidate={Candidate(logbook.slips, piece.outside, :clear)}
+      />
       <button
         class="small"
         aria-describedby="clear-outermost"
-        disabled={not piece.can_pin(:clear)}
-        on.click={piece.pin(:clear)}
+        disabled={not piece.outside.admits(:clear)}
+        on.click={piece.put_clear_outside()}
       >
         <Icon name={icons.plus}/>"Add a layer of clear"
       </button>

@@ -1,0 +1,201 @@
+import test_tabs { BrowserTab, css, open_tab, role, wait }
+import ./helpers {
+  bars_shown, count_beside, file_slip, forewarnings, hunt, layers_shown, notices, on_card,
+  open_with, place_shown, tags_on,
+}
+
+with test_tabs
+
+fn pin(tab: BrowserTab, title: Str) { tab.click(on_card(title, ".pin")) }
+
+fn refused(tab: BrowserTab) -> List<Text> { tab.texts(css(".bar-card:has(.pin:disabled) h3")) }
+
+// The name of each line of facets, and "touches" if it says so.
+fn lines(tab: BrowserTab) -> List<Text> {
+  tab.texts(css(".line .name"))
+    .map(it => it.replace(" touches", "touches").replace("touches", " touches"))
+}
+
+fn wall_count(tab: BrowserTab, behavior: Str) -> Int {
+  count_beside(tab, "The whole wall: {behavior}")
+}
+
+test "every place is offered, and choosing one isn't a change, a step to undo or saved" {
+  tab = open_with(["Canary", "Delft"])
+  tab.reload()
+  saved = tab.stored(:local, "wall")
+  tab.click("Hunting at the outside")
+  expect tab.texts(role(:option)) == [
+    "under layer 1",
+    "instead of layer 1, Canary",
+    "between layers 1 and 2",
+    "instead of layer 2, Delft",
+    "at the outside",
+  ]
+  tab.click(role(:option, "under layer 1"))
+  expect place_shown(tab) == "under layer 1" and layers_shown(tab) == ["Canary", "Delft"]
+  expect tab.is_disabled("Undo") and tab.stored(:local, "wall") == saved
+}
+
+test "the keys choose a place, and those that they pass cost no tick and no search" {
+  tab = open_with(["Canary", "Delft", "Clear"])
+  tab.click("Delft: Sits quietly")
+  tab.type("Find a bar by name", "lapis")
+  tab.press_in("Hunting at the outside", "enter")
+  for _ in 0..4 { tab.press("up") }
+  tab.press("enter")
+  expect place_shown(tab) == "between layers 1 and 2"
+  expect tab.is_checked("Delft: Sits quietly") and bars_shown(tab) == ["Lapis"]
+}
+
+test "between two layers, a bar touches both, and a pin sends the place back to the outside" {
+  tab = open_with(["Canary", "Kingfisher"])
+  hunt(tab, "between layers 1 and 2")
+  expect lines(tab) == ["The whole wall", "Canary touches", "Kingfisher touches"]
+  expect tab.texts(css(`[aria-label="Against The whole wall"] .count`))
+    == ["11", "17", "20", "7", "27"]
+  expect refused(tab) == ["Canary", "Kingfisher"] and tags_on(tab, "Canary").is_empty()
+  expect tab.texts(on_card("Canary", ".pin")) == ["Can’t go beside itself"]
+  tab.click("Harbor Cobalt: Pin between 1 and 2")
+  expect layers_shown(tab) == ["Canary", "Harbor Cobalt", "Kingfisher"]
+  expect notices(tab) == ["This wall sits quietly."] and place_shown(tab) == "at the outside"
+}
+
+test "under layer 1, a bar touches only that one, and is judged against them all" {
+  tab = open_with(["Canary", "Clear", "Kingfisher"])
+  hunt(tab, "under layer 1")
+  expect wall_count(tab, "Sits quietly") == 19
+  expect tags_on(tab, "Saffron") == ["Sits quietly", "Kept apart from Kingfisher"]
+  expect tags_on(tab, "Lapis") == ["Never tried with Kingfisher"]
+  expect tags_on(tab, "Kingfisher") == ["Darkens on Canary", "Moves alike"]
+  tab.click("Kingfisher: Pin under Canary")
+  expect layers_shown(tab) == ["Kingfisher", "Canary", "Clear", "Kingfisher"]
+}
+
+test "a color that's being replaced keeps its line if another layer of it stays" {
+  tab = open_with(["Canary", "Delft", "Canary"])
+  hunt(tab, "instead of layer 1, Canary")
+  expect lines(tab) == ["The whole wall", "Delft touches", "Canary"]
+  expect tags_on(tab, "Ember").has("Cracked with Canary")
+  expect tags_on(tab, "Lapis").has("Sits quietly")
+  tab.click("Lapis: Replace Canary")
+  expect notices(tab) == ["Delft and Canary cracked in testing."]
+  expect tab.has_text(css(".notice small"), "Layers 2 and 3.")
+  expect place_shown(tab) == "instead of layer 1, Lapis"
+}
+
+test "instead of the only layer there's nothing to judge, and a reload forgets the place" {
+  tab = open_with(["Canary"])
+  tab.click("Canary: Sits quietly")
+  hunt(tab, "instead of layer 1, Canary")
+  expect tab.count(css(".cell, .bar-card .tags li")) == 0
+  expect bars_shown(tab).size == 60 and refused(tab) == ["Canary"]
+  expect tab.texts(on_card("Canary", ".pin")) == ["Can’t replace itself"]
+  tab.reload()
+  expect layers_shown(tab) == ["Canary"] and place_shown(tab) == "at the outside"
+}
+
+test "a form judges its bar at the place, and its button says what it will do or why it can't" {
+  tab = open_with(["Canary", "Delft", "Clear"])
+  hunt(tab, "instead of layer 2, Delft")
+  for (title, reason) in [("Delft", "Can’t replace itself"), ("Clear", "Can’t go beside itself")] {
+    tab.click("Open {title}")
+    expect tab.is_disabled(css("dialog button", text: reason))
+    expect tab.count(css("dialog .tags li")) == 0
+    tab.press("escape")
+  }
+
+  tab.click("Open Kingfisher")
+  expect tab.is_visible("As layer 2")
+  expect tab.texts(css("dialog .tags li")) == ["Darkens on Canary", "Moves alike"]
+  tab.click(css("dialog button", text: "Replace Delft"))
+  expect tab.count(css("dialog")) == 0 and layers_shown(tab) == ["Canary", "Kingfisher", "Clear"]
+  expect place_shown(tab) == "instead of layer 2, Kingfisher"
+}
+
+const other_changes: List<(Text, List<Text>)> = [
+  ("Add a layer of clear", ["Canary", "Kingfisher", "Clear"]),
+  ("Put clear between layers 1 and 2", ["Canary", "Clear", "Kingfisher"]),
+  ("Remove layer 1, Canary", ["Kingfisher"]),
+  ("Undo", ["Canary"]),
+]
+
+test "the wall's own buttons work as ever, and send the place back to the outside" {
+  (button, after) = other_changes[each(0..other_changes.size)]
+  tab = open_with(["Canary", "Kingfisher"])
+  hunt(tab, each("under layer 1", "instead of layer 2, Kingfisher"))
+  tab.click(button)
+  expect layers_shown(tab) == after and place_shown(tab) == "at the outside"
+}
+
+test "so do moving a layer and starting over" {
+  tab = open_with(["Canary", "Kingfisher"])
+  hunt(tab, "instead of layer 1, Canary")
+  tab.press_in(css(".layers li:first-child button:not(.layer *)"), "space")
+  tab.press("down")
+  tab.press("space")
+  expect place_shown(tab) == "at the outside"
+  hunt(tab, "instead of layer 2, Canary")
+  tab.click("Start over")
+  tab.click("Undo")
+  expect layers_shown(tab) == ["Kingfisher", "Canary"] and place_shown(tab) == "at the outside"
+}
+
+test "a layer of clear is judged and added at the outside, though it can't go at the place" {
+  tab = open_with(["Clear", "Spruce"])
+  hunt(tab, "instead of layer 2, Spruce")
+  expect forewarnings(tab, "Add a layer of clear") == ["Clear cracked with Spruce"]
+  tab.click("Add a layer of clear")
+  hunt(tab, "instead of layer 3, Clear")
+  expect tab.is_disabled("Add a layer of clear")
+}
+
+test "another tab's change sends the place back, and costs no tick of a color that's still there" {
+  tab = open_with(["Canary", "Lapis", "Delft"])
+  hunt(tab, "instead of layer 3, Delft")
+  tab.click("Lapis: Sits quietly")
+  tab.store(
+    :local,
+    "wall",
+    each(`{"layers":["canary","lapis"]}`, `{"layers":["canary","delft","lapis"]}`),
+  )
+  wait(1s)
+  expect place_shown(tab) == "at the outside" and tab.is_checked("Lapis: Sits quietly")
+}
+
+test "a replacement isn't made in a wall that she hasn't seen" {
+  tab = open_with(["Canary", "Delft"])
+  hunt(tab, "instead of layer 2, Delft")
+  tab.store(:local, "wall", `{"layers":["spruce"]}`, is_heard: false)
+  pin(tab, "Lapis")
+  expect layers_shown(tab) == ["Spruce"] and place_shown(tab) == "at the outside"
+}
+
+test "filing a slip or throwing it away keeps the place, and judges afresh" {
+  tab = open_with(["Canary", "Delft"])
+  hunt(tab, "instead of layer 2, Delft")
+  tab.click("Open Primrose")
+  tab.click(css("dialog button", text: "Record a test"))
+  tab.type("Melted with", "Canary")
+  file_slip(tab, yes_to: [:darkened])
+  expect tab.texts(css("dialog .tags li")) == ["Darkens on Canary"]
+  wait(1s)
+  tab.click("Throw away your slip with Canary")
+  expect tab.texts(css("dialog .tags li")) == ["Never tried with Canary"]
+  tab.click("Close the form")
+  expect place_shown(tab) == "instead of layer 2, Delft"
+}
+
+test "a double click pins at the place, and not at the outside too" {
+  tab = open_with(["Canary"])
+  hunt(tab, "under layer 1")
+  tab.double_click(on_card("Primrose", ".pin"))
+  expect layers_shown(tab) == ["Primrose", "Canary"]
+}
+
+test "after a pin by the keys, the focus is still on that card" {
+  tab = open_with(["Canary"])
+  hunt(tab, "under layer 1")
+  tab.press_in(on_card("Lapis", ".pin"), "enter")
+  expect tab.is_focused(on_card("Lapis", ".pins"))
+}
