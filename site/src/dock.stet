@@ -43,7 +43,7 @@ pub view Dock() {
     >
       match drawer {
         :traits => <TraitFacets/>
-        :wall => <WallPanel/>
+        :wall => <WallPanel on.replace={@drawer = none}/>
       }
       <button class="primary done" on.click={@drawer = none}>
         "Show {browsing.shown.size.with_noun("bar", "bars")}"

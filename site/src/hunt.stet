@@ -28,6 +28,21 @@ pub view PlacePicker() {
   </menus.Select>
 }
 
+// This only chooses the place. A card's button makes the replacement.
+pub view ReplaceButton(position: Size, bar: Bar, on.choose) {
+  <button
+    class="link replace"
+    aria-label="Replace {bar.title} in layer {position + 1}"
+    aria-current={piece.place == :instead_of(position)}
+    on.click={
+      piece.hunt_at(:instead_of(position))
+      on.choose()
+    }
+  >
+    "Replace {bar.title}…"
+  </button>
+}
+
 view Choice(place: Place) {
   <menus.Option
     class.is-layer={place is :instead_of(_)}

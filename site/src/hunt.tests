@@ -20,6 +20,16 @@ fn wall_count(tab: BrowserTab, behavior: Str) -> Int {
   count_beside(tab, "The whole wall: {behavior}")
 }
 
+// The bars that ticking one of the whole wall's boxes leaves, which have to be as many as it said.
+fn under(tab: BrowserTab, behavior: Str) -> List<Text> {
+  promised = wall_count(tab, behavior)
+  tab.click("The whole wall: {behavior}")
+  listed = bars_shown(tab)
+  tab.click("The whole wall: {behavior}")
+  expect listed.size == promised
+  listed
+}
+
 test "every place is offered, and choosing one isn't a change, a step to undo or saved" {
   tab = open_with(["Canary", "Delft"])
   tab.reload()
@@ -198,4 +208,45 @@ test "after a pin by the keys, the focus is still on that card" {
   hunt(tab, "under layer 1")
   tab.press_in(on_card("Lapis", ".pin"), "enter")
   expect tab.is_focused(on_card("Lapis", ".pins"))
+}
+
+test "from a warning, she replaces the blue that cracked, and can try another" {
+  tab = open_with(["Canary", "Delft", "Clear"])
+  tab.click("Replace Delft in layer 2")
+  tab.click("Blue")
+  expect under(tab, "Sits quietly") == ["Harbor Cobalt", "Forget-Me-Not", "Lapis"]
+  expect under(tab, "Cracked in testing") == ["Midnight Ink"]
+  expect wall_count(tab, "Never tried") == 2 and refused(tab) == ["Delft"]
+  expect tab.texts(on_card("Lapis", ".pin")) == ["Replace Delft"]
+
+  pin(tab, "Lapis")
+  expect layers_shown(tab) == ["Canary", "Lapis", "Clear"]
+  expect notices(tab) == ["This wall sits quietly."]
+  expect place_shown(tab) == "instead of layer 2, Lapis"
+  expect wall_count(tab, "Sits quietly") == 2 and wall_count(tab, "Cracked in testing") == 2
+
+  tab.click("Undo")
+  expect layers_shown(tab) == ["Canary", "Delft", "Clear"] and place_shown(tab) == "at the outside"
+}
+
+test "a replaced color's line and tick go, and the tick doesn't come back" {
+  tab = open_with(["Canary", "Delft", "Clear"])
+  for box in ["Blue", "Canary: Sits quietly", "Delft: Sits quietly"] { tab.click(box) }
+  expect bars_shown(tab) == ["Harbor Cobalt", "Kingfisher", "Forget-Me-Not", "Lapis"]
+  tab.click("Replace Delft in layer 2")
+  expect lines(tab) == ["The whole wall", "Canary touches", "Clear touches"]
+  expect tab.is_checked("Canary: Sits quietly")
+  expect bars_shown(tab) == ["Harbor Cobalt", "Forget-Me-Not", "Lapis"]
+  hunt(tab, "at the outside")
+  expect not tab.is_checked("Delft: Sits quietly")
+}
+
+test "each kind of warning offers to replace either of its layers" {
+  outer = each("Delft", "Kingfisher", "Moonlight")
+  tab = open_with(["Clear", "Canary", outer])
+  tab.click(css(".notice button", text: "Replace Canary…"))
+  expect place_shown(tab) == "instead of layer 2, Canary"
+  tab.click(css(".notice button", text: "Replace {outer}…"))
+  expect place_shown(tab) == "instead of layer 3, {outer}"
+  expect tab.texts(css(".notice [aria-current=true]")) == ["Replace {outer}…"]
 }

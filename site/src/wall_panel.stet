@@ -4,7 +4,7 @@ import extra/sortable { Sortable }
 import ./bars { Bar }
 import ./cross_section { CrossSection }
 import ./facets { Candidate, filed_under }
-import ./hunt { PlacePicker }
+import ./hunt { PlacePicker, ReplaceButton }
 import ./logbook
 import ./marks { BehaviorIcon, Dot }
 import ./new_slip { NewSlip }
@@ -17,7 +17,8 @@ import ./wall { Remark, Trouble, Warning, bars_in }
 // The untested pair whose slip she's writing.
 var recording: (Bar, Bar)? = none
 
-pub view WallPanel() {
+// `on.replace` hears that she has chosen, from a warning, a layer to replace.
+pub view WallPanel(on.replace) {
   <div class="wall-panel">
     <header>
       <h2>"The wall"</h2>
@@ -53,7 +54,7 @@ pub view WallPanel() {
         <Icon name={icons.plus}/>"Add a layer of clear"
       </button>
     }
-    <div aria-live="polite"><Warnings/></div>
+    <div aria-live="polite"><Warnings on.replace={on.replace()}/></div>
     for remark in piece.remarks key remark { <RemarkNote remark={remark}/> }
   </div>
 }
@@ -108,9 +109,11 @@ view Layers() {
   </Sortable>
 }
 
-view Warnings() {
+view Warnings(on.replace) {
   <ul class="notices">
-    for warning in piece.warnings key warning { <WarningNote warning={warning}/> }
+    for warning in piece.warnings key warning {
+      <WarningNote warning={warning} on.replace={on.replace()}/>
+    }
     if piece.warnings.is_empty() and bars_in(piece.layers).size > 1 { <NoWarnings/> }
   </ul>
 }
@@ -142,7 +145,7 @@ table complaint(trouble: Trouble) -> Str {
   :untried => "have never been tried together"
 }
 
-view WarningNote(warning: Warning) {
+view WarningNote(warning: Warning, on.replace) {
   inner = piece.layers.get(warning.inner) else return
   outer = piece.layers.get(warning.outer) else return
   place = "{warning.inner + 1} and {warning.outer + 1}"
@@ -178,6 +181,10 @@ view WarningNote(warning: Warning) {
           "Put clear between"
         </button>
       }
+      <div class="replacements">
+        <ReplaceButton position={warning.inner} bar={inner} on.choose={on.replace()}/>
+        <ReplaceButton position={warning.outer} bar={outer} on.choose={on.replace()}/>
+      </div>
     </div>
   </li>
 }

@@ -212,7 +212,8 @@ test "more clear isn't offered for a color that darkens with clear" {
   tab.reload()
   expect notices(tab)
     == ["Clear and Lapis darken where they touch.", "Lapis and Clear darken where they touch."]
-  expect tab.count(css(".notice button")) == 0
+  expect tab.texts(css(".notice button"))
+    == ["Replace Clear…", "Replace Lapis…", "Replace Lapis…", "Replace Clear…"]
 }
 
 const add_clear = "Add a layer of clear"
