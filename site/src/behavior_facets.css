@@ -41,9 +41,9 @@
 .cell :global(label.facet) { justify-content: center; height: 100%; min-height: 2rem; border-radius: 0 }
 .cell :global(span.count) { min-width: 2ch; margin: 0; font-size: 0.9rem }
 
-/* These stay in sight, since she may be far down the shelf when a pin makes them appear. */
+/* Here the catalog keeps these in sight, so they have to leave room for the cards. */
 @media (min-width: 66rem) and (min-height: 40rem) {
-  .behaviors { position: sticky; top: 0.4rem; z-index: 2; max-height: 36dvh; overflow-y: auto }
+  .behaviors { max-height: 36dvh; overflow-y: auto }
   .headings { position: sticky; top: 0; z-index: 1; background: var(--paper) }
 }
 

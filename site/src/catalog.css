@@ -37,9 +37,32 @@ h3 { margin: -0.8rem 0 0; font: 600 1.1rem/1.25 var(--font-heading) }
 .traits { margin: 0.1rem 0 0.5rem; font-size: 0.75rem; line-height: 1.35; color: var(--pencil) }
 .is-pinned { outline: 2px solid var(--ink); outline-offset: -1px }
 .pins { position: relative; display: grid; gap: 0.3rem; margin-top: auto }
-.pins button { height: auto; padding: 0.2rem 0.3rem; border: 1px solid var(--rule); background: none; box-shadow: none; white-space: normal }
+
+.pins button {
+  gap: 0.25rem;
+  height: auto;
+  padding: 0.2rem;
+  border: 1px solid var(--rule);
+  background: none;
+  box-shadow: none;
+  font-size: 0.8rem;
+  line-height: 1.15;
+  white-space: normal;
+}
+
+/* A disabled button gives a reason, which has to be legible. */
+.pins button:disabled { border-style: dashed; color: var(--pencil); opacity: 1 }
+.pins button:disabled :global(svg) { display: none }
 .pins button:hover:enabled { background: var(--ink); color: var(--paper) }
 .in-wall { margin: 0 0 0.55rem; color: var(--ink) }
 
+/* Where there's room, the facets stay in sight too, since she may be far down the shelf when a pin
+   makes them appear. */
+.hunt-controls { display: contents }
+
+@media (min-width: 66rem) and (min-height: 40rem) {
+  .hunt-controls { display: block; position: sticky; top: 0.4rem; z-index: 2 }
+}
+
 /* This keeps a focused button clear of the facets that stick to the top. */
-.bar-card button { scroll-margin-block: 42dvh 4rem }
+.bar-card button { scroll-margin-block: calc(42dvh + 2.5rem) 4rem }

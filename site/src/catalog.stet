@@ -4,6 +4,7 @@ import ./bars { Bar }
 import ./browsing
 import ./behavior_facets { BehaviorFacets }
 import ./facets { Candidate }
+import ./hunt { PlaceReminder }
 import ./tags { Tags }
 import ./opened
 import ./piece
@@ -30,7 +31,7 @@ pub view Catalog() {
       on.input={browsing.search_for(value)}
     />
   </header>
-  <BehaviorFacets/>
+  <div class="hunt-controls"><PlaceReminder/><BehaviorFacets/></div>
   if browsing.shown.is_empty() {
     <p class="no-bars">"No bar on the shelf is all of that. Untick a box, or show them all."</p>
   }

@@ -1,9 +1,11 @@
 // A vase cut in half, beside a magnified piece of its wall that has the warnings drawn on it.
 import ./bars { Bar }
+import ./hunt { name_of }
+import ./places { Place }
 import ./section_layout { Layout, bottom, left, top }
 import ./wall { Warning }
 
-pub view CrossSection(layers: [Bar], warnings: [Warning]) {
+pub view CrossSection(layers: [Bar], warnings: [Warning], place: Place) {
   live description = if layers.is_empty() {
     "no layers yet"
   } else {
@@ -14,13 +16,14 @@ pub view CrossSection(layers: [Bar], warnings: [Warning]) {
     class="cross-section"
     viewBox="0 0 340 230"
     role="img"
-    aria-label="The wall from the inside out: {@description}"
+    aria-label="The wall from the inside out: {@description}. Hunting {name_of(place, layers)}."
   >
     <g transform="translate(56 32)"><Vase layers={layers}/></g>
     <circle class="loupe" cx="101" cy="134" r="15"/>
     <path class="leader" d="M108 121 L{left} {top} M110 146 L{left} {bottom}"/>
     <Bands layers={layers}/>
     <Troubles layout={Layout(layers.size)} warnings={warnings}/>
+    <PlaceMark layer_count={layers.size} place={place}/>
     <text x={left} y="226">"INSIDE → OUTSIDE"</text>
   </svg>
 }
@@ -70,7 +73,6 @@ view Bands(layers: [Bar]) {
     <stop offset="0.5" stop-color="#fff" stop-opacity="0"/>
     <stop offset="1" stop-color="#000" stop-opacity="0.12"/>
   </linearGradient>
-  <path class="next" d={layout.bands(layers.size, layers.size)}/>
   for position, bar in layers key position {
     outline = layout.bands(position, position)
     <g class="band">
@@ -81,6 +83,22 @@ view Bands(layers: [Bar]) {
       </text>
     </g>
   }
+}
+
+// A dashed outline goes round the band that a bar would be, or along the seam that it would open.
+view PlaceMark(layer_count: Size, place: Place) {
+  layout = Layout(layer_count)
+  (outline, middle) = match place {
+    :outside => (layout.bands(layer_count, layer_count), F64(layer_count) + 0.5)
+    :under(position) => (layout.seam(position), F64(position))
+    :instead_of(position) => (layout.bands(position, position), F64(position) + 0.5)
+  }
+
+  <g class="place-mark" class.is-inside={place != :outside}>
+    <path class="halo" d={outline}/>
+    <path class="next" d={outline}/>
+    <path class="pointer" d="M{layout.x(middle)} {bottom + 15.0} l5 6 h-10 Z"/>
+  </g>
 }
 
 view Troubles(layout: Layout, warnings: [Warning]) {

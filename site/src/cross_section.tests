@@ -1,5 +1,5 @@
 import test_tabs { BrowserTab, css }
-import ./helpers { open_with }
+import ./helpers { hunt, open_with }
 
 with test_tabs
 
@@ -42,4 +42,17 @@ test "in the vase, the first layer reaches furthest in" {
   tab = open_with(["Canary", "Lapis"])
   expect tab.attribute(css(`.cross-section [stroke="#f8d313"]`), "stroke-width") == "16"
   expect tab.attribute(css(`.cross-section [stroke="#2340b0"]`), "stroke-width") == "8"
+}
+
+test "the place is marked round its band, or along its seam" {
+  tab = open_with(["Canary", "Lapis"])
+  for (place, outline, tip) in [
+    ("under layer 1", "M152 44 Q180 120 152 196", "M152 "),
+    ("between layers 1 and 2", "M194 44 Q222 120 194 196", "M194 "),
+    ("instead of layer 2, Lapis", "M194 44 Q222 120 194 196 H236 Q264 120 236 44 Z", "M215 "),
+    ("at the outside", "M236 44 Q264 120 236 196 H278 Q306 120 278 44 Z", "M257 "),
+  ] {
+    hunt(tab, place)
+    expect path_of(tab, ".next") == outline and path_of(tab, ".pointer").starts_with(tip)
+  }
 }

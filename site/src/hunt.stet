@@ -28,6 +28,19 @@ pub view PlacePicker() {
   </menus.Select>
 }
 
+// This stays over the cards while she's hunting anywhere but the outside.
+pub view PlaceReminder() {
+  <div class="place-reminder" role="status">
+    if piece.place != :outside {
+      <p>
+        <Icon name={icons.crosshair}/>
+        <span>"Hunting {name_of(piece.place, piece.layers)}"</span>
+        <button class="small" on.click={piece.hunt_at(:outside)}>"Back to the outside"</button>
+      </p>
+    }
+  </div>
+}
+
 // This only chooses the place. A card's button makes the replacement.
 pub view ReplaceButton(position: Size, bar: Bar, on.choose) {
   <button

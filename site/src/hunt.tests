@@ -1,4 +1,4 @@
-import test_tabs { BrowserTab, css, open_tab, role, wait }
+import test_tabs { BrowserTab, css, open_blank_tab, role, wait }
 import ./helpers {
   bars_shown, count_beside, file_slip, forewarnings, hunt, layers_shown, notices, on_card,
   open_with, place_shown, tags_on,
@@ -249,4 +249,36 @@ test "each kind of warning offers to replace either of its layers" {
   tab.click(css(".notice button", text: "Replace {outer}…"))
   expect place_shown(tab) == "instead of layer 3, {outer}"
   expect tab.texts(css(".notice [aria-current=true]")) == ["Replace {outer}…"]
+}
+
+test "far down the shelf, on any screen, she can see the place and go back to the outside" {
+  (width, height) = each((1366, 768), (1366, 500), (360, 740))
+  tab = open_with(["Canary", "Forget-Me-Not"])
+  hunt(tab, "instead of layer 2, Forget-Me-Not")
+  tab.resize(width, height)
+  wait(1s)
+  tab.hover("Open Pewter")
+  reminder = css(".place-reminder span")
+  expect tab.texts(reminder) == ["Hunting instead of layer 2, Forget-Me-Not"]
+  expect tab.bounding_box("Open Garnet").y < 0.0 <= tab.bounding_box(reminder).y < 40.0
+  expect not tab.overflows_horizontally(css("html"))
+  tab.click("Back to the outside")
+  expect tab.count(reminder) == 0 and tab.texts(on_card("Pewter", ".pin")) == ["Pin as layer 3"]
+  expect 0.0 < tab.bounding_box("Open Pewter").y < F64(height)
+}
+
+test "on a phone she taps a place, and choosing one from a warning uncovers the cards" {
+  tab = open_blank_tab()
+  tab.add_touch_screen()
+  tab.resize(360, 740)
+  tab.store(:local, "wall", `{"layers":["canary","delft"]}`)
+  tab.visit("/")
+  for target in [css(".wall-button"), css(".place-picker"), role(:option, "under layer 1")] {
+    tab.tap(target)
+    wait(1s)
+  }
+
+  expect place_shown(tab) == "under layer 1"
+  tab.tap("Replace Delft in layer 2")
+  expect tab.count(css("dialog")) == 0 and tab.texts(on_card("Lapis", ".pin")) == ["Replace Delft"]
 }

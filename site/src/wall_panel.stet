@@ -29,7 +29,7 @@ pub view WallPanel(on.replace) {
         "Start over"
       </button>
     </header>
-    <CrossSection layers={piece.layers} warnings={piece.warnings}/>
+    <CrossSection layers={piece.layers} warnings={piece.warnings} place={piece.place}/>
     if piece.layers.is_empty() {
       <p class="invitation">
         "Nothing on the pipe yet. Pin any bar as the first layer, and the wall grows outward from it."
