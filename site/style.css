@@ -76,6 +76,7 @@ html, body, .studio { background: var(--bench); color: var(--ink) }
 .tone-quiet { --tone: #22623a; --wash: #e2f0df }
 .tone-moves_alike { --tone: #1f5580; --wash: #e1edf5 }
 .tone-darkens { --tone: #6d4108; --wash: #f8e7c4 }
+.tone-needs_clear { --tone: #14605f; --wash: #dff1ef }
 .tone-cracked { --tone: #a81f1a; --wash: #fbe2dc }
 .tone-untried { --tone: #57535f; --wash: #edebec }
 

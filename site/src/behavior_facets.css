@@ -17,7 +17,7 @@
   box-shadow: 0 4px 14px #4a3a1c30;
 }
 
-.line { display: grid; grid-template-columns: minmax(9rem, 1.7fr) repeat(5, minmax(0, 1fr)) }
+.line { display: grid; grid-template-columns: minmax(9rem, 1.7fr) repeat(6, minmax(0, 1fr)) }
 .line + .line { border-top: 1px solid var(--rule) }
 .subject { display: flex; flex-wrap: wrap; align-items: center; align-content: center; gap: 0 0.4rem; padding: 0.25rem 0.7rem }
 .name { font: 600 1rem/1.15 var(--font-heading) }
@@ -48,7 +48,7 @@
 }
 
 @container (max-width: 32rem) {
-  .line { grid-template-columns: repeat(5, minmax(0, 1fr)) }
+  .line { grid-template-columns: repeat(6, minmax(0, 1fr)) }
   .subject { grid-column: 1 / -1 }
   .subject + * { border-inline-start: 0 }
 }

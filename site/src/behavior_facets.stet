@@ -58,6 +58,8 @@ view Cell(subject: Subject, name: Str, behavior: Behavior) {
   live facet = Facet.against(subject, behavior)
 
   <div class="cell tone-{behavior.name}">
-    <FacetBox facet={@facet} name="{name}: {logbook.label_for(behavior)}"/>
+    if subject.offers(behavior) {
+      <FacetBox facet={@facet} name="{name}: {logbook.label_for(behavior)}"/>
+    }
   </div>
 }

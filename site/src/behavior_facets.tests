@@ -12,10 +12,11 @@ test "she pins her yellow, and hunts for a blue that will sit quietly on it" {
     "Sits quietly",
     "Moves alike",
     "Darkens where they touch",
+    "Only needs clear",
     "Cracked in testing",
     "Never tried",
   ]
-  expect tab.texts(css(".cell .count")) == ["3", "6", "2", "2", "2"]
+  expect tab.texts(css(".cell .count")) == ["3", "6", "2", "2", "2", "2"]
   tab.click("Canary: Sits quietly")
   expect bars_shown(tab) == ["Harbor Cobalt", "Forget-Me-Not", "Lapis"]
 
@@ -56,7 +57,10 @@ test "every count on the page is the number of cards that ticking its box leaves
 fn box_names(tab: BrowserTab) -> List<Text> {
   var names = tab.texts(css(".trait-facets .wording"))
   for subject in ["The whole wall", "Canary", "Lagoon"] {
-    for heading in tab.texts(css(".heading")) { names.push("{subject}: {heading}") }
+    for heading in tab.texts(css(".heading")) {
+      if subject != "The whole wall" and heading == "Only needs clear" { continue }
+      names.push("{subject}: {heading}")
+    }
   }
 
   names
@@ -116,4 +120,17 @@ test "two bars in the wall that cracked each name the other" {
   tab.click("The whole wall: Cracked in testing")
   expect tags_on(tab, "Canary") == ["Cracked with Delft", "Moves alike"]
   expect tags_on(tab, "Delft") == ["Cracked with Canary", "Moves alike"]
+}
+
+test "“Only needs clear” answers the same question as “Sits quietly”, on the whole wall's line" {
+  tab = open_with(["Canary"])
+  for box in ["Blue", "Canary: Moves alike", "Canary: Sits quietly", "Canary: Only needs clear"] {
+    tab.click(box)
+  }
+
+  expect bars_shown(tab) == ["Kingfisher", "Glacier"]
+  expect tab.is_checked("Canary: Moves alike") and not tab.is_checked("Canary: Sits quietly")
+  tab.click("Add a layer of clear")
+  expect tab.is_checked("The whole wall: Only needs clear") and bars_shown(tab).is_empty()
+  expect tab.count(css(".tone-needs_clear input")) == 1
 }

@@ -24,6 +24,7 @@ spec fn pair_is(behavior: Behavior, slips: [Slip], gap: Gap, pinned: Bar, bar: B
     :quiet => is_tested and not cracks and not darkens
     :moves_alike => is_tested and always_moved_alike(slips, pinned, bar)
     :darkens => darkens
+    :needs_clear => false
     :cracked => cracks
     :untried => not is_tested
   }
@@ -42,6 +43,25 @@ spec fn wall_is(behavior: Behavior, slips: [Slip], gap: Gap, bar: Bar) -> Bool {
   if behavior is :quiet | :moves_alike { with_one and with_all } else { with_one }
 }
 
+// It darkens and has no other trouble. Clear sits quietly against it and against each color that it
+// darkens with, and has been tried with every other color without cracking.
+spec fn is_cured_by_clear(slips: [Slip], gap: Gap, bar: Bar) -> Bool {
+  wall_is(:darkens, slips, gap, bar)
+    and not wall_is(:cracked, slips, gap, bar)
+    and not wall_is(:untried, slips, gap, bar)
+    and holds_with_clear(slips, bar)
+    and not has_darkened(slips, bar, :clear)
+    and every pinned in gap.staying() {
+      pinned == :clear
+        or (holds_with_clear(slips, pinned)
+          and not (pair_is(:darkens, slips, gap, pinned, bar) and has_darkened(slips, pinned, :clear)))
+    }
+}
+
+spec fn holds_with_clear(slips: [Slip], color: Bar) -> Bool {
+  was_tested(slips, color, :clear) and not has_cracked(slips, color, :clear)
+}
+
 spec fn belongs_under(facet: Facet, slips: [Slip], gap: Gap, bar: Bar) -> Bool {
   match facet {
     :hue(hue) => bar.hue == hue
@@ -49,6 +69,7 @@ spec fn belongs_under(facet: Facet, slips: [Slip], gap: Gap, bar: Bar) -> Bool {
     :stiffness(stiffness) => bar.stiffness == stiffness
     :reheating(reheating) => bar.reheating == reheating
     :against(_, _) if is_barred(gap, bar) => false
+    :against(:whole_wall, :needs_clear) => is_cured_by_clear(slips, gap, bar)
     :against(:whole_wall, behavior) => wall_is(behavior, slips, gap, bar)
     :against(:layer(pinned), behavior) =>
       stays(gap, pinned) and pinned != bar and pair_is(behavior, slips, gap, pinned, bar)
@@ -193,6 +214,7 @@ pub proof fn a_colors_tick_lasts_as_long_as_it_does(
   bar: Bar,
 ) {
   require stays(gap, pinned) and ticks.facets.has(:against(:layer(pinned), behavior))
+  require behavior != :needs_clear  // No color's line has that box.
   require every facet in ticks.fitted_to(gap.staying()).facets { belongs_under(facet, slips, gap, bar) }
   claim pair_is(behavior, slips, gap, pinned, bar)
 

@@ -2,12 +2,13 @@
 import ./bars { Bar, Hue, Opacity, Reheating, Stiffness }
 import ./places { Gap }
 import ./slips { Slip }
-import ./wall { Reading, Trouble, bars_in, readings }
+import ./wall { Reading, Trouble, bars_in, only_needs_clear, readings }
 
 pub table Behavior | label: Str {
   quiet            | "Sits quietly"
   moves_alike      | "Moves alike"
   darkens          | "Darkens where they touch"
+  needs_clear      | "Only needs clear"
   cracked          | "Cracked in testing"
   untried          | "Never tried"
 }
@@ -20,6 +21,11 @@ pub table filed_under(trouble: Trouble) -> Behavior {
 
 // What a bar's behavior is judged against.
 pub type Subject = whole_wall | layer(Bar)
+
+// Whether its line has a box for this behavior.
+pub fn Subject.offers(self, behavior: Behavior) -> Bool {
+  self == :whole_wall or behavior != :needs_clear
+}
 
 // A wall of a single color needs no second row of facets that repeats the first.
 pub fn subjects(layers: [Bar]) -> List<Subject> {
@@ -53,12 +59,13 @@ fn Facet.is_rival_of(self, other: Facet) -> Bool {
 }
 
 // A bar as it would be if it were a new layer of the wall.
-pub data Candidate { key bar: Bar, readings: List<Reading> }
+pub data Candidate { key bar: Bar, readings: List<Reading>, needs_clear: Bool = false }
 
 // A bar that can't be pinned in the gap has no readings.
 pub fn Candidate.new(slips: [Slip], gap: Gap, bar: Bar) -> Candidate {
   if not gap.admits(bar) { return Candidate { bar, readings: [] } }
-  Candidate { bar, readings: readings(slips, gap, bar) }
+  found = readings(slips, gap, bar)
+  Candidate { bar, needs_clear: only_needs_clear(slips, bar, found), readings: found }
 }
 
 // Clear, as a layer just inside the one at `outer`.
@@ -85,6 +92,7 @@ pub fn Behavior.is_in(self, reading: Reading) -> Bool {
     :quiet => reading.is_quiet()
     :moves_alike => reading.moves_alike()
     :darkens => reading.has(:darkens)
+    :needs_clear => false  // No one pair shows this.
     :cracked => reading.has(:cracked)
     :untried => reading.has(:untried)
   }
@@ -92,6 +100,7 @@ pub fn Behavior.is_in(self, reading: Reading) -> Bool {
 
 // Trouble with one layer is trouble with the wall, but praise has to be earned from every layer.
 pub fn Candidate.behaves(self, subject: Subject, behavior: Behavior) -> Bool {
+  if behavior == :needs_clear { return subject == :whole_wall and @needs_clear }
   has_example = @readings.any(reading => subject.covers(reading) and behavior.is_in(reading))
   if behavior is not (:quiet | :moves_alike) { return has_example }
   has_example and @readings.all(reading => not subject.covers(reading) or behavior.is_in(reading))

@@ -1,3 +1,4 @@
+import time
 import ./shoebox { studio_slips }
 
 fn blues(layers: [Bar], subject: Subject, behavior: Behavior) -> List<Bar> {
@@ -41,4 +42,28 @@ test "a tick goes when its row of facets does" {
   expect ticks.fitted_to([:canary, :clear]) == ticks
   expect ticks.fitted_to([:canary]).facets == [:hue(:red), quiet]
   expect ticks.fitted_to([]).facets == [:hue(:red)]
+}
+
+// `stains` are more pairs that have darkened, beside the studio's.
+fn needs_clear(gap: Gap, bar: Bar, stains: [(Bar, Bar)] = []) -> Bool {
+  day = time.Date { year: 2026, month: 6, day: 5 }
+  own = stains.map(((first, second)) => Slip { first, second, day, darkened: true })
+  Candidate(studio_slips + own, gap, bar).fits(:against(:whole_wall, :needs_clear))
+}
+
+test "clear that darkens with a neighbor is still a cure on the bar's other side" {
+  gap = Gap([:canary, :cobalt], :under(1))
+  expect needs_clear(gap, :kingfisher, stains: [(:clear, :cobalt)])
+  expect not needs_clear(gap, :kingfisher, stains: [(:clear, :canary)])
+}
+
+test "clear is no cure for a darkening that it's a party to" {
+  expect not needs_clear(Gap([:canary], :outside), :clear, stains: [(:clear, :canary)])
+  expect not needs_clear(Gap([:clear], :outside), :canary, stains: [(:clear, :canary)])
+}
+
+test "clear is no cure while it's untried with a layer that stays, however far off" {
+  layers: List<Bar> = [:primrose, :canary]
+  expect not needs_clear(Gap(layers, :outside), :kingfisher, stains: [(:primrose, :kingfisher)])
+  expect needs_clear(Gap(layers, :instead_of(0)), :kingfisher)
 }

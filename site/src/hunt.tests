@@ -63,7 +63,7 @@ test "between two layers, a bar touches both, and a pin sends the place back to 
   hunt(tab, "between layers 1 and 2")
   expect lines(tab) == ["The whole wall", "Canary touches", "Kingfisher touches"]
   expect tab.texts(css(`[aria-label="Against The whole wall"] .count`))
-    == ["11", "17", "20", "7", "27"]
+    == ["11", "17", "20", "15", "7", "27"]
   expect refused(tab) == ["Canary", "Kingfisher"] and tags_on(tab, "Canary").is_empty()
   expect tab.texts(on_card("Canary", ".pin")) == ["Can’t go beside itself"]
   tab.click("Harbor Cobalt: Pin between 1 and 2")
@@ -74,7 +74,7 @@ test "between two layers, a bar touches both, and a pin sends the place back to 
 test "under layer 1, a bar touches only that one, and is judged against them all" {
   tab = open_with(["Canary", "Clear", "Kingfisher"])
   hunt(tab, "under layer 1")
-  expect wall_count(tab, "Sits quietly") == 19
+  expect wall_count(tab, "Sits quietly") == 19 and wall_count(tab, "Only needs clear") == 8
   expect tags_on(tab, "Saffron") == ["Sits quietly", "Kept apart from Kingfisher"]
   expect tags_on(tab, "Lapis") == ["Never tried with Kingfisher"]
   expect tags_on(tab, "Kingfisher") == ["Darkens on Canary", "Moves alike"]
@@ -215,6 +215,7 @@ test "from a warning, she replaces the blue that cracked, and can try another" {
   tab.click("Replace Delft in layer 2")
   tab.click("Blue")
   expect under(tab, "Sits quietly") == ["Harbor Cobalt", "Forget-Me-Not", "Lapis"]
+  expect under(tab, "Only needs clear") == ["Kingfisher", "Glacier"]
   expect under(tab, "Cracked in testing") == ["Midnight Ink"]
   expect wall_count(tab, "Never tried") == 2 and refused(tab) == ["Delft"]
   expect tab.texts(on_card("Lapis", ".pin")) == ["Replace Delft"]

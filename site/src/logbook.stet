@@ -25,6 +25,7 @@ pub fn label_for(behavior: Behavior) -> Text {
   match behavior {
     :quiet if not @unreadable.is_empty() => "Quiet by readable slips"
     :moves_alike if not @unreadable.is_empty() => "Alike by readable slips"
+    :needs_clear if not @unreadable.is_empty() => "Needs only clear by readable slips"
     else => behavior.label
   }
 }

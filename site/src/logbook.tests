@@ -137,7 +137,7 @@ test "a form doesn't say that a bar sits quietly while its crack can't be read" 
 
 fn plain_praise(tab: BrowserTab) -> List<Str> {
   shown = tab.screen().lower_ascii()
-  ["sits quietly", "moves alike"].filter(
+  ["sits quietly", "moves alike", "only needs clear"].filter(
     words => shown.contains(words) or tab.count(css("[aria-label*=\"{words}\" i]")) > 0
   )
 }
@@ -153,7 +153,7 @@ test "anywhere on the page, there's plain praise just while every slip can be re
     expect plain_praise(tab) == []
     tab.store(:unsent, "slips", listing([]))
     wait(1s)
-    expect plain_praise(tab) == ["sits quietly", "moves alike"]
+    expect plain_praise(tab) == ["sits quietly", "moves alike", "only needs clear"]
   }
 }
 

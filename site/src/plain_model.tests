@@ -21,7 +21,7 @@ table Color  | bar: Bar {
   clear      | :clear
 }
 
-type Column = quiet | moves_alike | darkens | cracked | untried
+type Column = quiet | moves_alike | darkens | needs_clear | cracked | untried
 
 data Firing { one: Color, other: Color, moved_alike: Bool, darkened: Bool, cracked: Bool }
   where one != other
@@ -57,6 +57,7 @@ fn Model.says(self, column: Column, one: Bar, other: Bar, touch: Bool) -> Bool {
     :quiet => not slips.is_empty() and not slips.any(it => it.cracked or (touch and it.darkened))
     :moves_alike => not slips.is_empty() and slips.all(it => it.moved_alike)
     :darkens => touch and slips.any(it => it.darkened)
+    :needs_clear => panic("that isn't asked of a pair")
     :cracked => slips.any(it => it.cracked)
     :untried => slips.is_empty()
   }
@@ -77,6 +78,10 @@ fn Model.lines(self) -> List<Bar?> {
   lines
 }
 
+fn columns_on(line: Bar?) -> List<Column> {
+  Column.all.filter(column => line is none or column != :needs_clear)
+}
+
 fn Model.ticks_with(self, tick: Tick) -> List<Tick> {
   others = @ticks.filter(
     it => it.against != tick.against or (it.column == :moves_alike) != (tick.column == :moves_alike)
@@ -84,8 +89,32 @@ fn Model.ticks_with(self, tick: Tick) -> List<Tick> {
   others + [tick]
 }
 
+// The bar, with clear on each side where it darkens.
+fn Model.cased(self, bar: Bar) -> List<Bar> {
+  var added: List<Bar> = [bar]
+  if @layers.last() is some(inner) and @says(:darkens, inner, bar, true) { added.insert(0, :clear) }
+  added
+}
+
+// This builds the wall, and looks for a warning about any of the new layers.
+fn Model.only_needs_clear(self, bar: Bar) -> Bool {
+  added = @cased(bar)
+  if added.size == 1 { return false }
+  after = @layers + added
+  for at in @layers.size..@layers.size + added.size {
+    for other, color in after {
+      if color != after[at] and not @says(:quiet, color, after[at], (at - other).abs() == 1) {
+        return false
+      }
+    }
+  }
+
+  true
+}
+
 fn Model.picks(self, tick: Tick, bar: Bar) -> Bool {
   if @layers.last() == bar { return false }
+  if tick.column == :needs_clear { return @only_needs_clear(bar) }
   answers = @layers
     .filter(pinned => pinned != bar and (tick.against is none or tick.against == pinned))
     .map(pinned => @says(tick.column, pinned, bar, @layers.last() == pinned))
@@ -192,6 +221,7 @@ fn take_step(tab: BrowserTab, edit model: Model, step: Step) {
     }
     :tick(number, column) => if not layers.is_empty() {
       line = number % model.lines().size
+      if not columns_on(model.lines()[line]).has(column) { return }
       tab.click(css(".line:nth-child({line + 2}) .tone-{column.name} input"))
       tick = Tick { against: model.lines()[line], column }
       model.ticks = if model.ticks.has(tick) {
@@ -247,9 +277,8 @@ fn expect_agreement(steps: [Step]) {
     expect tab.texts(css(".bar-card :is(.tone-cracked, .tone-darkens, .tone-untried)"))
       == model.listed(model.ticks).flat_map(bar => model.warnings_on_card(bar))
     expect tab.texts(css(".cell .count")) == model.lines().flat_map(
-      against => Column.all.map(
-        column => "{model.listed(model.ticks_with(Tick { against, column })).size}"
-      )
+      against => columns_on(against)
+        .map(column => "{model.listed(model.ticks_with(Tick { against, column })).size}")
     )
     if model.layers.is_empty() { continue }
     expect forewarnings(tab, "Add a layer of clear") == model.warnings_for_clear(model.layers.size)

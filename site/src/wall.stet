@@ -61,6 +61,20 @@ pub fn readings(slips: [Slip], gap: Gap, bar: Bar) -> List<Reading> {
   partners.map(partner => reading_in(slips, gap, partner, bar))
 }
 
+// Whether darkening is the only trouble in a bar's readings, and clear on each side where it darkens
+// would have none of its own. That clear touches the bar and the colors that it darkens with.
+pub fn only_needs_clear(slips: [Slip], bar: Bar, found: [Reading]) -> Bool {
+  found.any(it => it.has(:darkens))
+    and not found.any(it => it.has(:cracked) or it.has(:untried))
+    and suits_clear(slips, bar, true)
+    and found.all(it => it.partner == :clear or suits_clear(slips, it.partner, it.has(:darkens)))
+}
+
+// Clear has no slip with itself, so it doesn't suit clear. More of it is no cure for its darkening.
+fn suits_clear(slips: [Slip], partner: Bar, is_touching: Bool) -> Bool {
+  Reading { partner, is_touching, found: findings(slips, partner, :clear) }.is_quiet()
+}
+
 // `inner` and `outer` are positions in the wall.
 pub data Warning { trouble: Trouble, inner: Int, outer: Int }
 
