@@ -3,7 +3,7 @@ import icons { Icon }
 import widgets/dialog
 import ./bars { Bar, Hue, Opacity, Reheating, Stiffness }
 import ./facets { Candidate }
-import ./marks { Tick }
+import ./marks { BehaviorIcon, Tick }
 import ./opened
 import ./pairings { Pairings }
 import ./piece
@@ -70,21 +70,40 @@ view AsLayer(bar: Bar) {
           <span class="handwriting">"Nothing to fight with yet."</span>
         }
         <Tags candidate={@candidate}/>
-        <button
-          class="primary small"
-          disabled={not piece.can_pin(bar)}
-          on.click={
-            piece.pin(bar)
-            opened.close()
-          }
-        >
-          <Icon name={icons.pin}/>
-          if piece.place == :outside { "Pin to the wall" } else { {pin_text(piece.gap, bar)} }
-        </button>
+        <PinButtons candidate={@candidate}/>
       </div>
     } else {
       <span class="typed">"In the wall"</span>
       <div class="answers handwriting">"This is the outermost layer."</div>
+    }
+  </div>
+}
+
+view PinButtons(candidate: Candidate) {
+  bar = candidate.bar
+
+  <div class="pins">
+    <button
+      class="primary small"
+      disabled={not piece.can_pin(bar)}
+      on.click={
+        piece.pin(bar)
+        opened.close()
+      }
+    >
+      <Icon name={icons.pin}/>
+      if piece.place == :outside { "Pin to the wall" } else { {pin_text(piece.gap, bar)} }
+    </button>
+    if candidate.needs_clear {
+      <button
+        class="small"
+        on.click={
+          piece.pin_with_clear(bar)
+          opened.close()
+        }
+      >
+        <BehaviorIcon behavior={:needs_clear}/>"Pin with clear"
+      </button>
     }
   </div>
 }

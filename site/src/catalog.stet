@@ -5,6 +5,7 @@ import ./browsing
 import ./behavior_facets { BehaviorFacets }
 import ./facets { Candidate }
 import ./hunt { PlaceReminder }
+import ./marks { BehaviorIcon }
 import ./tags { Tags }
 import ./opened
 import ./piece
@@ -63,7 +64,7 @@ view Card(candidate: Candidate) {
   </li>
 }
 
-// A pin may send the place back to the outside. The key then gives the card a new button, so that
+// A pin may send the place back to the outside. The key then gives the card new buttons, so that
 // the second half of a double click doesn't pin there too. The tabindex keeps the focus on the card.
 view PinButtons(candidate: Candidate) {
   bar = candidate.bar
@@ -78,5 +79,15 @@ view PinButtons(candidate: Candidate) {
     >
       <Icon name={icons.pin}/>{pin_text(piece.gap, bar)}
     </button>
+    if candidate.needs_clear {
+      <button
+        key={piece.gap.is_outside()}
+        class="small with-clear"
+        aria-label="{bar.title}: Pin with clear"
+        on.click={piece.pin_with_clear(bar)}
+      >
+        <BehaviorIcon behavior={:needs_clear}/>"Pin with clear"
+      </button>
+    }
   </div>
 }

@@ -3,6 +3,7 @@ import storage
 import extra/undo
 import widgets/toasts
 import ./bars { Bar }
+import ./facets { Candidate }
 import ./logbook
 import ./places { Gap, Place }
 import ./saved_wall { SavedWall }
@@ -41,6 +42,12 @@ pub fn can_pin(bar: Bar) -> Bool { @gap.admits(bar) }
 // After a replacement the place stays, so that she can try another.
 pub fn pin(bar: Bar) {
   if can_pin(bar) { change_to(@gap.filled_with(bar), keeps_place: @place is :instead_of(_)) }
+}
+
+pub fn pin_with_clear(bar: Bar) {
+  if Candidate(logbook.slips, @gap, bar).needs_clear {
+    change_to(wall.cased_in_clear(logbook.slips, @gap, bar))
+  }
 }
 
 pub fn put_clear_outside() {

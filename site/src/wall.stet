@@ -139,6 +139,18 @@ pub fn with_clear_under(layers: [Bar], outer: Int) -> List<Bar> {
   layers[..outer] + [Bar.clear] + layers[outer..]
 }
 
+// The wall with `bar` in the gap, and a layer of clear on each side where it would darken.
+pub fn cased_in_clear(slips: [Slip], gap: Gap, bar: Bar) -> List<Bar> {
+  var cased = copy gap
+  if would_darken(slips, gap.inner.last(), bar) { cased.inner.push(:clear) }
+  if would_darken(slips, gap.outer.first(), bar) { cased.outer.insert(0, :clear) }
+  cased.filled_with(bar)
+}
+
+fn would_darken(slips: [Slip], neighbor: Bar?, bar: Bar) -> Bool {
+  neighbor is some(color) and (findings(slips, color, bar)?.darkens else false)
+}
+
 // Something that's worth knowing about two bars in the wall, and falls short of a warning.
 pub type Remark = kept_apart(Bar, Bar) | moved_differently(Bar, Bar)
 
