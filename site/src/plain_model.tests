@@ -1,12 +1,14 @@
-// The proofs stop at the rules. This checks that the page hands them the right wall, slips, ticks
-// and search and shows their answers, against a plain model that shares only the stock and the
-// shoebox.
+// The proofs stop at the rules. This checks that the page hands them the right wall, place, slips,
+// ticks and search and shows their answers, against a plain model that shares only the stock and
+// the shoebox.
 import json
 import random { Rng }
 import test_tabs { BrowserTab, css, wait }
 import time
 import ./bars { Bar }
-import ./helpers { bars_shown, forewarnings, layers_shown, notices, open_with }
+import ./helpers {
+  bars_shown, forewarnings, hunt, layers_shown, notices, on_card, open_with, place_shown,
+}
 import ./shoebox { studio_slips }
 import ./slips { Slip }
 
@@ -26,9 +28,11 @@ type Column = quiet | moves_alike | darkens | needs_clear | cracked | untried
 data Firing { one: Color, other: Color, moved_alike: Bool, darkened: Bool, cracked: Bool }
   where one != other
 
-// A number picks one of the layers, stains or lines that the page has then.
+// A number picks one of the layers, places, stains or lines that the page has then.
 type Step =
   | pin(Color)
+  | pin_with_clear(u8)
+  | hunt(u8)
   | remove(u8)
   | put_clear(u8)
   | undo
@@ -39,8 +43,11 @@ type Step =
 // `against` is none for the whole wall.
 data Tick { against: Bar?, column: Column }
 
+// A new layer would be at `place`, and `replaces` says whether the one that's there now would go.
 data Model {
   layers: List<Bar> = [],
+  place: Int = 0,
+  replaces: Bool = false,
   earlier: List<List<Bar>> = [],
   own: List<Slip> = [],
   ticks: List<Tick> = [],
@@ -49,7 +56,34 @@ data Model {
 
 fn Model.change_wall(edit self, take layers: List<Bar>) {
   @earlier.push(replace(edit @layers, layers))
+  @go_outside()
 }
+
+fn Model.go_outside(edit self) {
+  @place = @layers.size
+  @replaces = false
+}
+
+fn Model.place_name(self) -> Text {
+  if @replaces {
+    return "instead of layer {@place + 1}, {@layers[@place].title}"
+  }
+
+  if @place == @layers.size { return "at the outside" }
+  if @place == 0 { "under layer 1" } else { "between layers {@place} and {@place + 1}" }
+}
+
+fn Model.wall_with(self, added: [Bar]) -> List<Bar> {
+  @layers[..@place] + added + @layers[@place + if @replaces { 1 } else { 0 }..]
+}
+
+fn Model.staying(self) -> List<Bar> { @wall_with([]) }
+
+fn Model.is_neighbor(self, bar: Bar) -> Bool {
+  @staying().get(@place - 1) == bar or @staying().get(@place) == bar
+}
+
+fn Model.can_pin(self, bar: Bar) -> Bool { not @is_neighbor(bar) and @wall_with([bar]) != @layers }
 
 fn Model.says(self, column: Column, one: Bar, other: Bar, touch: Bool) -> Bool {
   slips = slips_for(studio_slips, one, other) + slips_for(@own, one, other)
@@ -69,7 +103,7 @@ fn slips_for(slips: [Slip], one: Bar, other: Bar) -> List<Slip> {
 
 fn Model.lines(self) -> List<Bar?> {
   var lines: List<Bar?> = [none]
-  for bar in @layers {
+  for bar in @staying() {
     if not lines.has(bar) { lines.push(bar) }
   }
 
@@ -92,16 +126,23 @@ fn Model.ticks_with(self, tick: Tick) -> List<Tick> {
 // The bar, with clear on each side where it darkens.
 fn Model.cased(self, bar: Bar) -> List<Bar> {
   var added: List<Bar> = [bar]
-  if @layers.last() is some(inner) and @says(:darkens, inner, bar, true) { added.insert(0, :clear) }
+  if @staying().get(@place - 1) is some(inner) and @says(:darkens, inner, bar, true) {
+    added.insert(0, :clear)
+  }
+
+  if @staying().get(@place) is some(outer) and @says(:darkens, outer, bar, true) {
+    added.push(:clear)
+  }
+
   added
 }
 
 // This builds the wall, and looks for a warning about any of the new layers.
 fn Model.only_needs_clear(self, bar: Bar) -> Bool {
   added = @cased(bar)
-  if added.size == 1 { return false }
-  after = @layers + added
-  for at in @layers.size..@layers.size + added.size {
+  if added.size == 1 or not @can_pin(bar) { return false }
+  after = @wall_with(added)
+  for at in @place..@place + added.size {
     for other, color in after {
       if color != after[at] and not @says(:quiet, color, after[at], (at - other).abs() == 1) {
         return false
@@ -113,11 +154,11 @@ fn Model.only_needs_clear(self, bar: Bar) -> Bool {
 }
 
 fn Model.picks(self, tick: Tick, bar: Bar) -> Bool {
-  if @layers.last() == bar { return false }
+  if not @can_pin(bar) { return false }
   if tick.column == :needs_clear { return @only_needs_clear(bar) }
-  answers = @layers
+  answers = @staying()
     .filter(pinned => pinned != bar and (tick.against is none or tick.against == pinned))
-    .map(pinned => @says(tick.column, pinned, bar, @layers.last() == pinned))
+    .map(pinned => @says(tick.column, pinned, bar, @is_neighbor(pinned)))
   if answers.is_empty() { return false }  // That's its own line.
   if tick.column is :quiet | :moves_alike { not answers.has(false) } else { answers.has(true) }
 }
@@ -128,13 +169,12 @@ fn Model.listed(self, ticks: [Tick]) -> List<Bar> {
   )
 }
 
-// The colors that would have this trouble with a new layer of `bar` at `position`.
-fn Model.foes(self, column: Column, bar: Bar, position: Int) -> Text {
-  neighbors = @layers[max(position - 1, 0)..min(position + 1, @layers.size)]
+// The colors that would have this trouble with a new layer of `bar`.
+fn Model.foes(self, column: Column, bar: Bar) -> Text {
   var titles = List<Text>()
-  for color in @layers {
+  for color in @staying() {
     if color != bar
-        and @says(column, color, bar, neighbors.has(color))
+        and @says(column, color, bar, @is_neighbor(color))
         and not titles.has(color.title) {
       titles.push(color.title)
     }
@@ -144,11 +184,11 @@ fn Model.foes(self, column: Column, bar: Bar, position: Int) -> Text {
 }
 
 // `openings` has the words for a crack, a darkening and an untried pair.
-fn Model.foretells(self, bar: Bar, position: Int, openings: [Str]) -> List<Text> {
-  if position == @layers.size and @layers.last() == bar { return [] }
+fn Model.foretells(self, bar: Bar, openings: [Str]) -> List<Text> {
+  if not @can_pin(bar) { return [] }
   var said = List<Text>()
   for at, column in [Column.cracked, :darkens, :untried] {
-    foes = @foes(column, bar, position)
+    foes = @foes(column, bar)
     if not foes.is_empty() { said.push("{openings[at]} {foes}") }
   }
 
@@ -156,12 +196,12 @@ fn Model.foretells(self, bar: Bar, position: Int, openings: [Str]) -> List<Text>
 }
 
 fn Model.warnings_on_card(self, bar: Bar) -> List<Text> {
-  @foretells(bar, @layers.size, ["Cracked with", "Darkens on", "Never tried with"])
+  @foretells(bar, ["Cracked with", "Darkens on", "Never tried with"])
 }
 
 fn Model.warnings_for_clear(self, position: Int) -> List<Text> {
   openings = ["Clear cracked with", "Clear darkens on", "Clear has never been tried with"]
-  @foretells(:clear, position, openings)
+  Model { ..self, place: position, replaces: false }.foretells(:clear, openings)
 }
 
 fn Model.seams_for_clear(self) -> List<Int> {
@@ -193,15 +233,31 @@ fn Model.notices(self) -> List<Text> {
     }
   }
 
-  if due.is_empty() and @lines().size > 1 { ["This wall sits quietly."] } else { due }
+  has_pair = @layers.any(bar => bar != @layers[0])
+  if due.is_empty() and has_pair { ["This wall sits quietly."] } else { due }
 }
 
 fn take_step(tab: BrowserTab, edit model: Model, step: Step) {
   layers = copy model.layers
   match step {
-    :pin(color) => if layers.last() != color.bar {
-      tab.click("Pin {color.bar.title}")
-      model.change_wall(layers + [color.bar])
+    :pin(color) => if model.can_pin(color.bar) {
+      tab.click(on_card(color.bar.title, ".pin"))
+      (place, replaces) = (model.place, model.replaces)
+      model.change_wall(model.wall_with([color.bar]))
+      if replaces { model = Model { ..model, place, replaces } }
+    }
+    :pin_with_clear(number) => {
+      cured = model.listed(model.ticks).filter(bar => model.only_needs_clear(bar))
+      if cured.is_empty() { return }
+      bar = cured[number % cured.size]
+      tab.click("{bar.title}: Pin with clear")
+      model.change_wall(model.wall_with(model.cased(bar)))
+    }
+    // The places are numbered from the inside out, so an odd one is instead of a layer.
+    :hunt(number) => if not layers.is_empty() {
+      choice = number % (2 * layers.size + 1)
+      model = Model { ..model, place: choice / 2, replaces: choice % 2 == 1 }
+      hunt(tab, model.place_name())
     }
     :remove(number) => if not layers.is_empty() {
       at = number % layers.size
@@ -217,6 +273,7 @@ fn take_step(tab: BrowserTab, edit model: Model, step: Step) {
     }
     :undo => {
       model.layers = model.earlier.pop() else return
+      model.go_outside()
       tab.click("Undo")
     }
     :tick(number, column) => if not layers.is_empty() {
@@ -251,13 +308,15 @@ fn take_step(tab: BrowserTab, edit model: Model, step: Step) {
 
   lines = model.lines()
   for tick in copy model.ticks {
-    if lines.size == 1 and tick.against == model.layers[0] {
+    if lines.size == 1 and tick.against == model.staying()[0] {
       model.ticks = model.ticks_with(Tick { ..tick, against: none })
     }
   }
 
   model.ticks.retain(it => lines.has(it.against))
 }
+
+fn titles(bars: [Bar]) -> List<Text> { bars.map(bar => "{bar.title}") }
 
 fn expect_agreement(steps: [Step]) {
   tab = open_with([])
@@ -271,16 +330,21 @@ fn expect_agreement(steps: [Step]) {
 
     take_step(tab, edit model, step)
     wait(1s)  // Otherwise the next click may be taken for half of a double one.
-    expect layers_shown(tab) == model.layers.map(bar => "{bar.title}")
+    expect layers_shown(tab) == titles(model.layers)
     expect notices(tab).sorted() == model.notices().sorted()
-    expect bars_shown(tab) == model.listed(model.ticks).map(bar => "{bar.title}")
+    expect bars_shown(tab) == titles(model.listed(model.ticks))
     expect tab.texts(css(".bar-card :is(.tone-cracked, .tone-darkens, .tone-untried)"))
       == model.listed(model.ticks).flat_map(bar => model.warnings_on_card(bar))
     expect tab.texts(css(".cell .count")) == model.lines().flat_map(
       against => columns_on(against)
         .map(column => "{model.listed(model.ticks_with(Tick { against, column })).size}")
     )
+    expect tab.texts(css(".bar-card:has(.pin:disabled) h3"))
+      == titles(model.listed(model.ticks).filter(bar => not model.can_pin(bar)))
+    expect tab.texts(css(".bar-card:has(.with-clear) h3"))
+      == titles(model.listed(model.ticks).filter(bar => model.only_needs_clear(bar)))
     if model.layers.is_empty() { continue }
+    expect place_shown(tab) == model.place_name()
     expect forewarnings(tab, "Add a layer of clear") == model.warnings_for_clear(model.layers.size)
     for at in model.seams_for_clear() {
       expect forewarnings(tab, "Put clear between layers {at} and {at + 1}")
@@ -315,6 +379,27 @@ test "the page agrees with a plain model after every step" {
   set_time_limit(120s)
   var rng = random.new(each(1, 2, 3, 4))
   expect_agreement(List.filled_by(25, _ => random_step(edit rng)))
+}
+
+fn hunting_step(edit rng: Rng) -> Step {
+  match rng.below(8) {
+    0..=2 => :hunt(u8(rng.below(256)))
+    3 => :pin_with_clear(u8(rng.below(256)))
+    else => random_step(edit rng)
+  }
+}
+
+test "the page agrees with it as she hunts all over the wall" {
+  set_time_limit(120s)
+  var rng = random.new(each(5, 6, 7, 8))
+  expect_agreement(List.filled_by(25, _ => hunting_step(edit rng)))
+}
+
+test "the page agrees with it at every place, with clear that darkens on one color" {
+  set_time_limit(120s)
+  stain = Firing { one: :clear, other: :delft, moved_alike: true, darkened: true, cracked: false }
+  start: List<Step> = [:pin(:canary), :pin(:delft), :file_in_another_tab(stain)]
+  expect_agreement(start + List.filled_by(9, at => Step.hunt(u8(at))))
 }
 
 test "the page agrees with it on clear at each of three seams that darken" {
