@@ -11,7 +11,7 @@ import ./new_slip { NewSlip }
 import ./opened
 import ./piece
 import ./swatch { SwatchKey }
-import ./tags { WarningTags }
+import ./tags { Forewarned }
 import ./wall { Remark, Trouble, Warning, bars_in }
 
 // The untested pair whose slip she's writing.
@@ -41,18 +41,16 @@ pub view WallPanel(on.replace) {
     } else {
       <PlacePicker/>
       <Layers/>
-      <WarningTags
-        id="clear-outermost"
-        candidate={Candidate(logbook.slips, piece.outside, :clear)}
-      />
-      <button
-        class="small"
-        aria-describedby="clear-outermost"
-        disabled={not piece.outside.admits(:clear)}
-        on.click={piece.put_clear_outside()}
-      >
-        <Icon name={icons.plus}/>"Add a layer of clear"
-      </button>
+      <Forewarned id="clear-outermost" candidate={Candidate(logbook.slips, piece.outside, :clear)}>
+        <button
+          class="small"
+          aria-describedby="clear-outermost"
+          disabled={not piece.outside.admits(:clear)}
+          on.click={piece.put_clear_outside()}
+        >
+          <Icon name={icons.plus}/>"Add a layer of clear"
+        </button>
+      </Forewarned>
     }
     <div aria-live="polite"><Warnings on.replace={on.replace()}/></div>
     for remark in piece.remarks key remark { <RemarkNote remark={remark}/> }
@@ -168,18 +166,19 @@ view WarningNote(warning: Warning, on.replace) {
         </button>
       }
       if warning.trouble == :darkens and inner != :clear and outer != :clear {
-        <WarningTags
+        <Forewarned
           id="clear-under-{warning.outer}"
           candidate={Candidate.clear_under(logbook.slips, piece.layers, warning.outer)}
-        />
-        <button
-          class="small"
-          aria-label="Put clear between layers {place}"
-          aria-describedby="clear-under-{warning.outer}"
-          on.click={piece.put_clear_under(warning.outer)}
         >
-          "Put clear between"
-        </button>
+          <button
+            class="small"
+            aria-label="Put clear between layers {place}"
+            aria-describedby="clear-under-{warning.outer}"
+            on.click={piece.put_clear_under(warning.outer)}
+          >
+            "Put clear between"
+          </button>
+        </Forewarned>
       }
       <div class="replacements">
         <ReplaceButton position={warning.inner} bar={inner} on.choose={on.replace()}/>

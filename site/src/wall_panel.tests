@@ -256,3 +256,12 @@ test "by her own slips, clear is said to darken just the colors that it would to
   expect forewarnings(tab, "Put clear between layers 2 and 3")
     == ["Clear darkens on Canary, Kingfisher"]
 }
+
+test "on Spruce alone, clear's warning is framed with its button, and says that it's an if" {
+  tab = open_with(["Spruce"])
+  expect notices(tab).is_empty()
+  expect tab.texts(css(".has-warning > *"))
+    == ["If you add clear, the wall will warn:", "Clear cracked with Spruce", add_clear]
+  tab.click(add_clear)
+  expect tab.count(css(".has-warning, .lead-in")) == 0
+}
