@@ -11,6 +11,5 @@
 .dock button { background: var(--paper); color: var(--ink); white-space: nowrap }
 .wall-button { flex: 1 }
 .dots { display: flex }
-.alarm { padding: 0 0.35rem; border-radius: 3px; background: var(--wash); color: var(--tone); font-size: 0.8rem; font-weight: 600 }
 .drawer { background: var(--paper) }
 .done { position: sticky; bottom: 0; width: 100% }

@@ -5,7 +5,7 @@ import ./browsing
 import ./facet_boxes { TraitFacets }
 import ./marks { Dot }
 import ./piece
-import ./wall_panel { WallPanel }
+import ./wall_panel { WallPanel, WarningCount }
 
 type Drawer = traits | wall
 
@@ -27,11 +27,7 @@ pub view Dock() {
           <Dot bar={bar}/>
         }
       </span>
-      if piece.warnings.first() is some(worst) {
-        <span class="alarm tone-{worst.trouble.name}">
-          {piece.warnings.size.with_noun("warning", "warnings")}
-        </span>
-      }
+      <WarningCount/>
     </button>
   </div>
   if @drawer is some(drawer) {

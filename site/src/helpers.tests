@@ -13,6 +13,15 @@ pub fn open_with(layers: [Str]) -> BrowserTab {
   tab
 }
 
+pub fn open_laptop_with_ten_layers() -> BrowserTab {
+  tab = open_tab("/")
+  tab.resize(1366, 768)
+  inner = `"canary","delft","clear","kingfisher","saffron"`
+  tab.store(:local, "wall", `{"layers":[` + inner + `,"lapis","spruce","ember","jade","ivory"]}`)
+  wait(1s)
+  tab
+}
+
 pub fn layers_shown(tab: BrowserTab) -> List<Text> { tab.texts(css(".layer-name")) }
 
 pub fn notices(tab: BrowserTab) -> List<Text> { tab.texts(css(".notice strong")) }

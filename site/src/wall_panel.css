@@ -1,6 +1,9 @@
 .wall-panel { display: grid; grid-template-columns: minmax(0, 1fr); gap: 0.7rem }
 header { display: flex; align-items: center }
-h2 { flex: 1; margin: 0; font: 600 1.3rem var(--font-heading) }
+.title { display: flex; flex: 1; flex-wrap: wrap; align-items: center; gap: 0 0.5rem }
+.alarm { padding: 0 0.35rem; border-radius: 3px; background: var(--wash); color: var(--tone); font-size: 0.8rem; font-weight: 600 }
+header button { flex: none; padding-inline: 0.4rem }
+h2 { margin: 0; font: 600 1.3rem var(--font-heading) }
 .invitation { margin: 0; font: italic 1.05rem/1.4 var(--font-heading); text-align: center }
 
 .layers { display: grid; gap: 0; margin: 0; padding: 0; border-top: 1px solid var(--rule) }

@@ -21,7 +21,7 @@ var recording: (Bar, Bar)? = none
 pub view WallPanel(on.replace) {
   <div class="wall-panel">
     <header>
-      <h2>"The wall"</h2>
+      <div class="title"><h2>"The wall"</h2><WarningCount/></div>
       <button class="ghost small" disabled={not piece.can_undo} on.click={piece.undo_change()}>
         <Icon name={icons.undo_2}/>"Undo"
       </button>
@@ -55,6 +55,14 @@ pub view WallPanel(on.replace) {
     <div aria-live="polite"><Warnings on.replace={on.replace()}/></div>
     for remark in piece.remarks key remark { <RemarkNote remark={remark}/> }
   </div>
+}
+
+pub view WarningCount() {
+  if piece.warnings.first() is some(worst) {
+    <span class="alarm tone-{worst.trouble.name}">
+      {piece.warnings.size.with_noun("warning", "warnings")}
+    </span>
+  }
 }
 
 // The page draws this apart from the panel, which goes into a drawer when a tablet is turned.

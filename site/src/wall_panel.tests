@@ -1,6 +1,6 @@
 import json
 import test_tabs { css, open_tab, wait }
-import ./helpers { forewarnings, layers_shown, notices, open_with }
+import ./helpers { forewarnings, layers_shown, notices, open_laptop_with_ten_layers, open_with }
 
 with test_tabs
 
@@ -264,4 +264,12 @@ test "on Spruce alone, clear's warning is framed with its button, and says that 
     == ["If you add clear, the wall will warn:", "Clear cracked with Spruce", add_clear]
   tab.click(add_clear)
   expect tab.count(css(".has-warning, .lead-in")) == 0
+}
+
+test "the top of the panel counts the warnings, though most are out of sight" {
+  tab = open_laptop_with_ten_layers()
+  count = css(".wall-panel header .alarm")
+  expect tab.texts(count) == ["{notices(tab).size} warnings"] and tab.bounding_box(count).y < 150.0
+  tab.click("Start over")
+  expect tab.count(count) == 0
 }
