@@ -17,11 +17,13 @@
   box-shadow: 0 4px 14px #4a3a1c30;
 }
 
-.line { display: grid; grid-template-columns: minmax(9rem, 1.7fr) repeat(6, minmax(0, 1fr)) }
+.line { display: grid; grid-template-columns: minmax(9rem, 1.9fr) repeat(6, minmax(0, 1fr)) }
 .line + .line { border-top: 1px solid var(--rule) }
 .subject { display: flex; flex-wrap: wrap; align-items: center; align-content: center; gap: 0 0.4rem; padding: 0.25rem 0.7rem }
 .name { font: 600 1rem/1.15 var(--font-heading) }
 .name small { font: italic 0.8rem var(--font-heading); color: var(--pencil) }
+.headings .subject { justify-content: space-between }
+.fold { gap: 0.1rem; min-height: 1.5rem; font-size: 0.78rem; white-space: nowrap }
 .heading, .cell { border-inline-start: 1px solid var(--rule) }
 
 .heading {

@@ -1,11 +1,21 @@
 // The facets that appear once something is pinned: a line of boxes for the whole wall, and one for
 // each color that would stay in it.
+import icons { Icon }
 import ./browsing
 import ./facet_boxes { FacetBox }
 import ./facets { Behavior, Facet, Subject, subjects }
 import ./logbook
 import ./marks { BehaviorIcon, Dot }
 import ./piece
+
+var is_folded = false
+
+// Folding leaves a line that has a tick, so that nothing filters out of sight.
+fn is_showing(subject: Subject) -> Bool {
+  not @is_folded
+    or subject == :whole_wall
+    or Behavior.all.any(behavior => browsing.ticks.facets.has(:against(subject, behavior)))
+}
 
 pub view BehaviorFacets() {
   live offered = subjects(piece.staying)
@@ -15,16 +25,26 @@ pub view BehaviorFacets() {
   } else if @offered.is_empty() {
     <p class="hint">"No other layer would stay, so there’s nothing to fight with."</p>
   } else {
-    <div class="behaviors" role="group" aria-label="Behavior as layer {piece.gap.layer_number()}">
-      <div class="line headings" aria-hidden="true">
-        <span class="typed subject">"As layer {piece.gap.layer_number()}, against…"</span>
+    <div
+      class="behaviors"
+      tabindex="-1"
+      role="group"
+      aria-label="Behavior as layer {piece.gap.layer_number()}"
+    >
+      <div class="line headings">
+        <div class="subject">
+          <span class="typed" aria-hidden="true">
+            "As layer {piece.gap.layer_number()}, against…"
+          </span>
+          if @offered.size > 1 { <FoldButton/> }
+        </div>
         for behavior in Behavior.all {
-          <span class="heading tone-{behavior.name}">
+          <span class="heading tone-{behavior.name}" aria-hidden="true">
             <BehaviorIcon behavior={behavior}/>{logbook.label_for(behavior)}
           </span>
         }
       </div>
-      for subject in @offered key subject {
+      for subject in @offered if is_showing(subject) key subject {
         <Line subject={subject} is_alone={@offered.size == 1}/>
       }
     </div>
@@ -52,6 +72,16 @@ view Line(subject: Subject, is_alone: Bool) {
       <Cell subject={subject} name={@name} behavior={behavior}/>
     }
   </div>
+}
+
+view FoldButton() {
+  <button class="link fold" on.click={@is_folded = not @is_folded}>
+    if @is_folded {
+      "Show single colors" <Icon name={icons.chevron_down}/>
+    } else {
+      "Fold single colors" <Icon name={icons.chevron_up}/>
+    }
+  </button>
 }
 
 view Cell(subject: Subject, name: Str, behavior: Behavior) {

@@ -1,5 +1,5 @@
 import test_tabs { BrowserTab, css }
-import ./helpers { bars_shown, count_beside, open_with, tags_on }
+import ./helpers { bars_shown, count_beside, open_laptop_with_ten_layers, open_with, tags_on }
 
 with test_tabs
 
@@ -133,4 +133,28 @@ test "“Only needs clear” answers the same question as “Sits quietly”, on
   tab.click("Add a layer of clear")
   expect tab.is_checked("The whole wall: Only needs clear") and bars_shown(tab).is_empty()
   expect tab.count(css(".tone-needs_clear input")) == 1
+}
+
+test "the colors' lines fold away, but for those that have a tick" {
+  tab = open_laptop_with_ten_layers()
+  lines = css(".line .name")
+  tab.click("Delft: Moves alike")
+  listed = bars_shown(tab)
+  expect tab.count(lines) == 11
+
+  tab.click("Fold single colors")
+  expect tab.count(lines) == 2
+    and tab.is_checked("Delft: Moves alike")
+    and bars_shown(tab) == listed
+  tab.click("Delft: Moves alike")
+  expect tab.count(lines) == 1 and tab.bounding_box(css(".behaviors")).height < 110.0
+  tab.click("Show single colors")
+  expect tab.count(lines) == 11
+}
+
+test "a lone color's line is the whole wall's, and doesn't fold" {
+  tab = open_with(["Canary", "Lagoon"])
+  tab.click("Fold single colors")
+  tab.click("Remove layer 2, Lagoon")
+  expect tab.is_visible("Canary: Sits quietly") and tab.count(css(".fold")) == 0
 }
