@@ -65,7 +65,8 @@ view Card(candidate: Candidate) {
 }
 
 // A pin may send the place back to the outside. The key then gives the card new buttons, so that
-// the second half of a double click doesn't pin there too. The tabindex keeps the focus on the card.
+// the second half of a double click doesn't pin there too. The tabindex keeps the focus on the
+// card.
 view PinButtons(candidate: Candidate) {
   bar = candidate.bar
 

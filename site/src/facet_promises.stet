@@ -2,10 +2,11 @@
 // and the bars' traits alone, so that a mistake in the readings or the facets can't make a count
 // and its list wrong together.
 import ./bars { Bar }
+import ./clear_promises { is_cured_by_clear, needs_clear_by_its_slips }
 import ./facets { Behavior, Candidate, Facet, Subject, Ticks, shelf, subjects }
 import ./places { Gap }
 import ./slips { Slip, always_moved_alike, has_cracked, has_darkened, was_tested }
-import ./wall { bars_in }
+import ./wall { bars_in, reading_in }
 
 spec fn stays(gap: Gap, color: Bar) -> Bool { gap.inner.has(color) or gap.outer.has(color) }
 
@@ -32,34 +33,15 @@ spec fn pair_is(behavior: Behavior, slips: [Slip], gap: Gap, pinned: Bar, bar: B
 
 // Trouble takes one other color in the wall, and praise takes all of them.
 spec fn wall_is(behavior: Behavior, slips: [Slip], gap: Gap, bar: Bar) -> Bool {
-  with_one = any pinned in gap.staying() {
+  with_one = any pinned in gap.inner + gap.outer {
     pinned != bar and pair_is(behavior, slips, gap, pinned, bar)
   }
 
-  with_all = every pinned in gap.staying() {
+  with_all = every pinned in gap.inner + gap.outer {
     pinned == bar or pair_is(behavior, slips, gap, pinned, bar)
   }
 
   if behavior is :quiet | :moves_alike { with_one and with_all } else { with_one }
-}
-
-// It darkens and has no other trouble. Clear sits quietly against it and against each color that it
-// darkens with, and has been tried with every other color without cracking.
-spec fn is_cured_by_clear(slips: [Slip], gap: Gap, bar: Bar) -> Bool {
-  wall_is(:darkens, slips, gap, bar)
-    and not wall_is(:cracked, slips, gap, bar)
-    and not wall_is(:untried, slips, gap, bar)
-    and holds_with_clear(slips, bar)
-    and not has_darkened(slips, bar, :clear)
-    and every pinned in gap.staying() {
-      pinned == :clear
-        or (holds_with_clear(slips, pinned)
-          and not (pair_is(:darkens, slips, gap, pinned, bar) and has_darkened(slips, pinned, :clear)))
-    }
-}
-
-spec fn holds_with_clear(slips: [Slip], color: Bar) -> Bool {
-  was_tested(slips, color, :clear) and not has_cracked(slips, color, :clear)
 }
 
 spec fn belongs_under(facet: Facet, slips: [Slip], gap: Gap, bar: Bar) -> Bool {
@@ -78,17 +60,36 @@ spec fn belongs_under(facet: Facet, slips: [Slip], gap: Gap, bar: Bar) -> Bool {
 
 pub proof fn each_facet_picks_its_bars(slips: [Slip], gap: Gap, facet: Facet, bar: Bar) {
   claim Candidate(slips, gap, bar).fits(facet) == belongs_under(facet, slips, gap, bar)
+
+  if facet is :against(:whole_wall, behavior) {
+    a_bar_is_tagged_by_its_slips(slips, gap, bar, behavior)
+  }
+
+  if facet is :against(:layer(pinned), behavior) {
+    a_reading_is_right(slips, gap, bar, behavior, pinned)
+  }
+}
+
+proof fn a_reading_is_right(slips: [Slip], gap: Gap, bar: Bar, behavior: Behavior, pinned: Bar) {
+  spec reading = reading_in(slips, gap, pinned, bar)
+  claim Candidate(slips, gap, bar).readings.has(reading)
+    == (stays(gap, pinned) and pinned != bar and not is_barred(gap, bar))
+  claim behavior.is_in(reading) == pair_is(behavior, slips, gap, pinned, bar)
 }
 
 // The tags on a card or a form go by the same rules as the whole wall's facets.
-pub proof fn a_bar_is_tagged_by_its_slips(
-  slips: [Slip],
-  gap: Gap,
-  bar: Bar,
-  behavior: Behavior,
-) {
+pub proof fn a_bar_is_tagged_by_its_slips(slips: [Slip], gap: Gap, bar: Bar, behavior: Behavior) {
   claim Candidate(slips, gap, bar).behaves(:whole_wall, behavior)
     == belongs_under(:against(:whole_wall, behavior), slips, gap, bar)
+
+  if behavior == :needs_clear {
+    needs_clear_by_its_slips(slips, gap, bar)
+  } else {
+    prove every pinned: Bar {
+      behavior.is_in(reading_in(slips, gap, pinned, bar))
+        == pair_is(behavior, slips, gap, pinned, bar)
+    }
+  }
 }
 
 // A tag such as "Cracked with Canary" names all the colors that it should, and no others.
@@ -105,6 +106,8 @@ pub proof fn tags_name_the_right_colors(
     == (is_partner and pair_is(behavior, slips, gap, pinned, bar))
   claim candidate.kept_apart_from().has(pinned)
     == (is_partner and has_darkened(slips, pinned, bar) and not is_beside(gap, pinned))
+
+  a_reading_is_right(slips, gap, bar, behavior, pinned)
 }
 
 // Of the bars that a search by name leaves, the catalog lists just those that belong under every
@@ -215,7 +218,10 @@ pub proof fn a_colors_tick_lasts_as_long_as_it_does(
 ) {
   require stays(gap, pinned) and ticks.facets.has(:against(:layer(pinned), behavior))
   require behavior != :needs_clear  // No color's line has that box.
-  require every facet in ticks.fitted_to(gap.staying()).facets { belongs_under(facet, slips, gap, bar) }
+  require every facet in ticks.fitted_to(gap.staying()).facets {
+    belongs_under(facet, slips, gap, bar)
+  }
+
   claim pair_is(behavior, slips, gap, pinned, bar)
 
   no_tick_is_out_of_sight(gap.staying(), ticks, :against(:layer(pinned), behavior))

@@ -41,7 +41,9 @@ pub fn can_pin(bar: Bar) -> Bool { @gap.admits(bar) }
 
 // After a replacement the place stays, so that she can try another.
 pub fn pin(bar: Bar) {
-  if can_pin(bar) { change_to(@gap.filled_with(bar), keeps_place: @place is :instead_of(_)) }
+  if can_pin(bar) {
+    change_to(@gap.filled_with(bar), keeps_place: @place is :instead_of(_))
+  }
 }
 
 pub fn pin_with_clear(bar: Bar) {

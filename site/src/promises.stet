@@ -108,8 +108,9 @@ pub proof fn a_quiet_bar_is_safe(slips: [Slip], gap: Gap, bar: Bar) {
   require not gap.staying().is_empty() and gap.admits(bar)
 
   spec due = warnings(slips, gap.filled_with(bar))
-  claim Candidate(slips, gap, bar).fits(:against(:whole_wall, :quiet))
-    == every warning in due { warning.inner != gap.inner.size and warning.outer != gap.inner.size }
+  claim Candidate(slips, gap, bar).fits(:against(:whole_wall, :quiet)) == every warning in due {
+    warning.inner != gap.inner.size and warning.outer != gap.inner.size
+  }
 
   facets_foretell_the_warnings(slips, gap, bar, :cracked)
   facets_foretell_the_warnings(slips, gap, bar, :darkens)
@@ -123,10 +124,33 @@ pub proof fn facets_foretell_the_warnings(slips: [Slip], gap: Gap, bar: Bar, tro
   spec due = warnings(slips, gap.filled_with(bar))
   claim Candidate(slips, gap, bar).fits(:against(:whole_wall, filed_under(trouble)))
     == warns_of(due, trouble, gap.inner.size)
+
+  spec after = gap.filled_with(bar)
+  spec candidate = Candidate(slips, gap, bar)
+  spec named = candidate.partners(filed_under(trouble))
+  prove candidate.fits(:against(:whole_wall, filed_under(trouble))) == not named.is_empty()
+  prove every color: Bar {
+    named.has(color) == warns_with(due, after, gap.inner.size, trouble, color)
+  } by {
+    a_pin_foretells_its_warnings(slips, gap, bar, trouble, color)
+  }
+
+  prove if not named.is_empty() { warns_with(due, after, gap.inner.size, trouble, named[0]) }
+  prove every warning in due {
+    if warning.trouble == trouble and warning.inner == gap.inner.size {
+      warns_with(due, after, gap.inner.size, trouble, after[warning.outer])
+    }
+  }
+
+  prove every warning in due {
+    if warning.trouble == trouble and warning.outer == gap.inner.size {
+      warns_with(due, after, gap.inner.size, trouble, after[warning.inner])
+    }
+  }
 }
 
 // Whether a warning sets the layer at `position` against any other, on either side.
-spec fn warns_of(due: [Warning], trouble: Trouble, position: Int) -> Bool {
+pub spec fn warns_of(due: [Warning], trouble: Trouble, position: Int) -> Bool {
   any warning in due {
     warning.trouble == trouble and (warning.inner == position or warning.outer == position)
   }
@@ -161,6 +185,14 @@ pub proof fn a_pin_foretells_its_warnings(
   claim Candidate(slips, gap, bar).partners(filed_under(trouble)).has(color)
     == warns_with(warnings(slips, after), after, gap.inner.size, trouble, color)
 
+  spec reading = reading_in(slips, gap, color, bar)
+  spec is_partner = gap.staying().has(color) and color != bar
+  spec candidate = Candidate(slips, gap, bar)
+  prove candidate.readings.has(reading) == is_partner
+  prove candidate.partners(filed_under(trouble)).has(color) == (is_partner and reading.has(trouble))
+  prove after.get(gap.inner.size - 1) == gap.inner.last()
+  prove after.get(gap.inner.size + 1) == gap.outer.first()
+  prove color == bar or after.has(color) == gap.staying().has(color)
   a_layer_is_warned_as_it_reads(slips, after, gap.inner.size, trouble, color)
 }
 

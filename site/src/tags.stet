@@ -39,7 +39,9 @@ pub view Forewarned(id: HtmlName, candidate: Candidate, children: view()) {
   live has_warning = candidate.readings.any(reading => not reading.is_quiet())
 
   <div class="forewarned" class.has-warning={@has_warning}>
-    if @has_warning { <p class="lead-in">"If you add clear, the wall will warn:"</p> }
+    if @has_warning {
+      <p class="lead-in">"If you add clear, the wall will warn:"</p>
+    }
     <WarningTags id={id} candidate={candidate}/>
     children()
   </div>

@@ -61,8 +61,9 @@ pub fn readings(slips: [Slip], gap: Gap, bar: Bar) -> List<Reading> {
   partners.map(partner => reading_in(slips, gap, partner, bar))
 }
 
-// Whether darkening is the only trouble in a bar's readings, and clear on each side where it darkens
-// would have none of its own. That clear touches the bar and the colors that it darkens with.
+// Whether darkening is the only trouble in a bar's readings, and clear on each side where it
+// darkens would have none of its own. That clear touches the bar and the colors that it darkens
+// with.
 pub fn only_needs_clear(slips: [Slip], bar: Bar, found: [Reading]) -> Bool {
   found.any(it => it.has(:darkens))
     and not found.any(it => it.has(:cracked) or it.has(:untried))
