@@ -173,6 +173,8 @@ proof fn a_layer_is_warned_by_its_slips(slips: [Slip], layers: [Bar], position: 
     == is_due(slips, layers, Warning { trouble: :darkens, inner: position, outer: position + 1 })
 }
 
+// The new layers are at `first`, `middle` and `last`. The bar is the middle one, and is also the
+// first or the last if it needs clear on one side only.
 proof fn a_cased_bar_is_warned_by_its_slips(slips: [Slip], gap: Gap, bar: Bar, after: [Bar]) {
   spec is_under = stains(slips, gap.inner.last(), bar)
   spec is_over = stains(slips, gap.outer.first(), bar)
@@ -187,21 +189,8 @@ proof fn a_cased_bar_is_warned_by_its_slips(slips: [Slip], gap: Gap, bar: Bar, a
       and is_unwarned(slips, after, middle)
       and is_unwarned(slips, after, last))
 
-  prove last == if is_over { middle + 1 } else { middle }
-  prove after[middle] == bar
-  prove if is_under { after[first] == :clear }
-  prove if is_over { after[last] == :clear }
-  prove after.get(first - 1) == gap.inner.last() and after.get(last + 1) == gap.outer.first()
-  prove every color: Bar {
-    after.has(color) == (color == bar or color == :clear or (gap.inner + gap.outer).has(color))
-  }
-
   prove holds(slips, bar, :clear) == holds(slips, :clear, bar)
   prove has_darkened(slips, bar, :clear) == has_darkened(slips, :clear, bar)
-  prove all_hold(slips, after, bar)
-    == (all_hold(slips, gap.inner + gap.outer, bar) and holds(slips, bar, :clear))
-  prove all_hold(slips, after, :clear)
-    == (all_hold(slips, gap.inner + gap.outer, :clear) and holds(slips, bar, :clear))
   a_layer_is_warned_by_its_slips(slips, after, first)
   a_layer_is_warned_by_its_slips(slips, after, middle)
   a_layer_is_warned_by_its_slips(slips, after, last)

@@ -190,9 +190,6 @@ pub proof fn a_pin_foretells_its_warnings(
   spec candidate = Candidate(slips, gap, bar)
   prove candidate.readings.has(reading) == is_partner
   prove candidate.partners(filed_under(trouble)).has(color) == (is_partner and reading.has(trouble))
-  prove after.get(gap.inner.size - 1) == gap.inner.last()
-  prove after.get(gap.inner.size + 1) == gap.outer.first()
-  prove color == bar or after.has(color) == gap.staying().has(color)
   a_layer_is_warned_as_it_reads(slips, after, gap.inner.size, trouble, color)
 }
 
@@ -215,8 +212,6 @@ pub proof fn clear_between_foretells_its_warnings(
   spec candidate = Candidate.clear_under(slips, layers, seam)
   prove candidate.readings.has(reading) == is_partner
   prove candidate.partners(filed_under(trouble)).has(color) == (is_partner and reading.has(trouble))
-  prove after[seam - 1] == layers[seam - 1] and after[seam + 1] == layers[seam]
-  prove color == :clear or after.has(color) == layers.has(color)
   a_layer_is_warned_as_it_reads(slips, after, seam, trouble, color)
 }
 
