@@ -173,6 +173,16 @@ test "another tab's change sends the place back, and costs no tick of a color th
   expect place_shown(tab) == "at the outside" and tab.is_checked("Lapis: Sits quietly")
 }
 
+test "the open list of places follows another tab's change" {
+  tab = open_with(["Canary", "Lapis", "Delft"])
+  hunt(tab, "instead of layer 3, Delft")
+  tab.click(css(".place-picker"))
+  tab.store(:local, "wall", `{"layers":["spruce"]}`)
+  wait(1s)
+  expect tab.texts(role(:option))
+    == ["under layer 1", "instead of layer 1, Spruce", "at the outside"]
+}
+
 test "a replacement isn't made in a wall that she hasn't seen" {
   tab = open_with(["Canary", "Delft"])
   hunt(tab, "instead of layer 2, Delft")
