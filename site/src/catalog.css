@@ -61,7 +61,7 @@ h3 { margin: -0.8rem 0 0; font: 600 1.1rem/1.25 var(--font-heading) }
 .hunt-controls { display: contents }
 
 @media (min-width: 66rem) and (min-height: 40rem) {
-  .hunt-controls { display: block; position: sticky; top: 0.4rem; z-index: 2 }
+  .hunt-controls { display: block; position: sticky; top: 0.4rem; z-index: 2; background: var(--bench) }
 }
 
 /* This keeps a focused button clear of the facets that stick to the top. */
