@@ -18,14 +18,14 @@ test "the four traits narrow the catalog together" {
   expect bars_shown(tab) == ["Glacier"]
 }
 
-test "a second hue takes the place of the first, as its count said" {
+test "a second hue joins the first, as its count said" {
   tab = open_tab("/")
   tab.click("Opaque")
   tab.click("Blue")
-  expect count_beside(tab, "Red") == 3
+  expect count_beside(tab, "Red") == 5
   tab.click("Red")
-  expect bars_shown(tab) == ["Pillar Box", "Oxblood", "Kiln Brick"]
-  expect tab.is_checked("Red") and not tab.is_checked("Blue")
+  expect bars_shown(tab) == ["Pillar Box", "Oxblood", "Kiln Brick", "Delft", "Lapis"]
+  expect tab.is_checked("Red") and tab.is_checked("Blue")
 }
 
 test "the counts allow for a search, and there's a way back from finding nothing" {

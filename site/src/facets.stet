@@ -44,18 +44,23 @@ pub type Facet =
   | reheating(Reheating)
   | against(Subject, Behavior)
 
-// Rivals answer the same question, so ticking one unticks the other. How a bar moves is a question
-// apart from what trouble it gives.
-fn Facet.is_rival_of(self, other: Facet) -> Bool {
+fn Facet.shares_trait_with(self, other: Facet) -> Bool {
   match self {
     :hue(_) => other is :hue(_)
     :opacity(_) => other is :opacity(_)
     :stiffness(_) => other is :stiffness(_)
     :reheating(_) => other is :reheating(_)
-    :against(subject, behavior) => other is :against(other_subject, other_behavior)
-      and subject == other_subject
-      and (behavior == :moves_alike) == (other_behavior == :moves_alike)
+    :against(_, _) => false
   }
+}
+
+// Rivals answer the same question about behavior, so ticking one unticks the other. How a bar moves
+// is a question apart from what trouble it gives.
+fn Facet.is_rival_of(self, other: Facet) -> Bool {
+  self is :against(subject, behavior)
+    and other is :against(other_subject, other_behavior)
+    and subject == other_subject
+    and (behavior == :moves_alike) == (other_behavior == :moves_alike)
 }
 
 // A bar as it would be if it were a new layer of the wall.
@@ -135,7 +140,9 @@ pub type Ticks { pub readonly facets: List<Facet> }
 pub fn Ticks.new() -> Ticks { Ticks { facets: [] } }
 
 pub fn Ticks.choosing(self, facet: Facet) -> Ticks {
-  Ticks { facets: @facets.filter(other => not other.is_rival_of(facet)) + [facet] }
+  Ticks {
+    facets: @facets.filter(other => other != facet and not other.is_rival_of(facet)) + [facet],
+  }
 }
 
 pub fn Ticks.without(self, facet: Facet) -> Ticks {
@@ -173,8 +180,16 @@ fn Ticks.extended_to_wall(self, color: Bar) -> Ticks {
   Ticks { facets: @facets.filter(facet => not added.any(it => it.is_rival_of(facet))) + added }
 }
 
+// A bar has to fit each tick, or else another that's under the same trait.
+fn Ticks.admits(self, candidate: Candidate) -> Bool {
+  @facets.all(
+    facet => candidate.fits(facet)
+      or @facets.any(other => other.shares_trait_with(facet) and candidate.fits(other))
+  )
+}
+
 pub fn Ticks.matching(self, candidates: [Candidate]) -> List<Candidate> {
-  candidates.filter(candidate => @facets.all(facet => candidate.fits(facet)))
+  candidates.filter(candidate => @admits(candidate))
 }
 
 // The number that's written beside a facet.
@@ -182,8 +197,6 @@ pub fn Ticks.count_for(self, candidates: [Candidate], facet: Facet) -> Int {
   claim result == @choosing(facet).matching(candidates).size
   claim if @facets.has(facet) { result == @matching(candidates).size }
 
-  candidates.count(
-    candidate => candidate.fits(facet)
-      and @facets.all(other => other.is_rival_of(facet) or candidate.fits(other))
-  )
+  chosen = @choosing(facet)
+  candidates.count(candidate => chosen.admits(candidate))
 }

@@ -33,7 +33,7 @@ test "a tick replaces its rival and keeps the rest" {
   moves = Facet.against(:whole_wall, :moves_alike)
   ticks = Ticks().choosing(:hue(:red)).choosing(moves).choosing(:against(:whole_wall, :cracked))
   expect ticks.choosing(:hue(:blue)).choosing(:against(:whole_wall, :quiet)).facets
-    == [moves, :hue(:blue), :against(:whole_wall, :quiet)]
+    == [:hue(:red), moves, :hue(:blue), :against(:whole_wall, :quiet)]
 }
 
 test "a tick goes when its row of facets does" {
