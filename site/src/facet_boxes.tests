@@ -1,14 +1,10 @@
 import test_tabs { BrowserTab, css, open_tab, wait }
-import ./helpers { bars_shown, count_beside, hunt, layers_shown, on_card, open_with }
+import ./helpers { bars_shown, count_beside, hunt, layers_shown, on_card, open_with, traits_ticked }
 
 with test_tabs
 
 fn click_each(tab: BrowserTab, boxes: [Str]) {
   for name in boxes { tab.click(name) }
-}
-
-fn traits_ticked(tab: BrowserTab) -> List<Text> {
-  tab.texts(css(".trait-facets :checked ~ .wording"))
 }
 
 test "blue and teal are listed side by side, and come off one at a time" {

@@ -7,6 +7,10 @@ pub fn count_beside(tab: BrowserTab, facet: Str) -> Int {
   counts[0].to_int() else panic("a count is a number")
 }
 
+pub fn traits_ticked(tab: BrowserTab) -> List<Text> {
+  tab.texts(css(".trait-facets :checked ~ .wording"))
+}
+
 pub fn open_with(layers: [Str]) -> BrowserTab {
   tab = open_tab("/")
   for title in layers { tab.click("Pin {title}") }

@@ -5,9 +5,10 @@ import json
 import random { Rng }
 import test_tabs { BrowserTab, css, wait }
 import time
-import ./bars { Bar }
+import ./bars { Bar, Hue, Opacity, Reheating, Stiffness }
 import ./helpers {
   bars_shown, forewarnings, hunt, layers_shown, notices, on_card, open_with, place_shown,
+  traits_ticked,
 }
 import ./shoebox { studio_slips }
 import ./slips { Slip }
@@ -25,6 +26,18 @@ table Color  | bar: Bar {
 
 type Column = quiet | moves_alike | darkens | needs_clear | cracked | untried
 
+// The boxes under each trait, and a bar's answers in the same order.
+const trait_boxes: List<List<Str>> = [
+  Hue.all.map(it => it.label),
+  Opacity.all.map(it => it.label),
+  Stiffness.all.map(it => it.label),
+  Reheating.all.map(it => it.label),
+]
+
+fn answers_of(bar: Bar) -> List<Text> {
+  [bar.hue.label, bar.opacity.label, bar.stiffness.label, bar.reheating.label]
+}
+
 data Firing { one: Color, other: Color, moved_alike: Bool, darkened: Bool, cracked: Bool }
   where one != other
 
@@ -37,6 +50,7 @@ type Step =
   | put_clear(u8)
   | undo
   | tick(u8, Column)
+  | toggle_trait(Text)
   | toggle_search
   | file_in_another_tab(Firing)
 
@@ -51,6 +65,7 @@ data Model {
   earlier: List<List<Bar>> = [],
   own: List<Slip> = [],
   ticks: List<Tick> = [],
+  traits: List<Text> = [],
   search: Text = "",
 }
 
@@ -163,10 +178,24 @@ fn Model.picks(self, tick: Tick, bar: Bar) -> Bool {
   if tick.column is :quiet | :moves_alike { not answers.has(false) } else { answers.has(true) }
 }
 
+fn Model.fits_traits(self, bar: Bar) -> Bool {
+  for at, answer in answers_of(bar) {
+    if trait_boxes[at].any(name => @traits.has(name)) and not @traits.has(answer) { return false }
+  }
+
+  true
+}
+
 fn Model.listed(self, ticks: [Tick]) -> List<Bar> {
   Bar.all.filter(
-    bar => bar.title.lower_ascii().contains(@search) and ticks.all(it => @picks(it, bar))
+    bar => bar.title.lower_ascii().contains(@search)
+      and @fits_traits(bar)
+      and ticks.all(it => @picks(it, bar))
   )
+}
+
+fn Model.count_with_trait(self, name: Text) -> Int {
+  Model { ..self, traits: @traits + [name] }.listed(@ticks).size
 }
 
 // The colors that would have this trouble with a new layer of `bar`.
@@ -287,6 +316,14 @@ fn take_step(tab: BrowserTab, edit model: Model, step: Step) {
         model.ticks_with(tick)
       }
     }
+    :toggle_trait(name) => {
+      tab.click(name)
+      if model.traits.has(name) {
+        model.traits.retain(it => it != name)
+      } else {
+        model.traits.push(name)
+      }
+    }
     :toggle_search => {
       model.search = if model.search.is_empty() { "l" } else { "" }
       tab.type("Find a bar by name", model.search)
@@ -325,7 +362,7 @@ fn expect_agreement(steps: [Step]) {
     // A bar can only be pinned while its card is showing.
     if step is :pin(color) and not model.listed(model.ticks).has(color.bar) {
       tab.click("Show all")
-      model = Model { ..model, ticks: [], search: "" }
+      model = Model { ..model, ticks: [], traits: [], search: "" }
     }
 
     take_step(tab, edit model, step)
@@ -339,6 +376,9 @@ fn expect_agreement(steps: [Step]) {
       against => columns_on(against)
         .map(column => "{model.listed(model.ticks_with(Tick { against, column })).size}")
     )
+    expect traits_ticked(tab).sorted() == model.traits.sorted()
+    expect tab.texts(css(".trait-facets .count"))
+      == trait_boxes.flat_map(names => names.map(name => "{model.count_with_trait(name)}"))
     expect tab.texts(css(".bar-card:has(.pin:disabled) h3"))
       == titles(model.listed(model.ticks).filter(bar => not model.can_pin(bar)))
     expect tab.texts(css(".bar-card:has(.with-clear) h3"))
@@ -393,6 +433,26 @@ test "the page agrees with it as she hunts all over the wall" {
   set_time_limit(120s)
   var rng = random.new(each(5, 6, 7, 8))
   expect_agreement(List.filled_by(25, _ => hunting_step(edit rng)))
+}
+
+fn browsing_step(edit rng: Rng) -> Step {
+  if rng.below(3) == 0 { return hunting_step(edit rng) }
+  names = trait_boxes[rng.below(trait_boxes.size)]
+  :toggle_trait(names[rng.below(names.size)])
+}
+
+test "the page agrees with it as she ticks several boxes under each trait" {
+  set_time_limit(120s)
+  var rng = random.new(each(9, 10, 11))
+
+  // A wide start keeps the list from being empty for most of the walk.
+  wide: List<Text> = [
+    "Blue", "Teal", "Yellow", "Neutral", "Transparent", "Opaque", "Soft", "Medium",
+    "Stays the same", "Turns metallic",
+  ]
+
+  start = wide.map(name => Step.toggle_trait(name)) + [Step.tick(1, :moves_alike)]
+  expect_agreement(start + List.filled_by(20, _ => browsing_step(edit rng)))
 }
 
 test "the page agrees with it at every place, with clear that darkens on one color" {
