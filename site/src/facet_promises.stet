@@ -110,12 +110,24 @@ pub proof fn tags_name_the_right_colors(
   a_reading_is_right(slips, gap, bar, behavior, pinned)
 }
 
-// Of the bars that a search by name leaves, the catalog lists just those that belong under every
-// tick.
+// Under each trait that has a tick, the bar's own answer is ticked, and it belongs under every
+// behavior that's ticked.
+spec fn is_asked_for(ticks: Ticks, slips: [Slip], gap: Gap, bar: Bar) -> Bool {
+  every facet in ticks.facets {
+    match facet {
+      :hue(_) => ticks.facets.has(:hue(bar.hue))
+      :opacity(_) => ticks.facets.has(:opacity(bar.opacity))
+      :stiffness(_) => ticks.facets.has(:stiffness(bar.stiffness))
+      :reheating(_) => ticks.facets.has(:reheating(bar.reheating))
+      :against(_, _) => belongs_under(facet, slips, gap, bar)
+    }
+  }
+}
+
+// Of the bars that a search by name leaves, the catalog lists just those that she has asked for.
 pub proof fn the_list_is_right(slips: [Slip], gap: Gap, named: [Candidate], ticks: Ticks) {
   require every candidate in named { shelf(slips, gap).has(candidate) }
-  claim ticks.matching(named)
-    == named.filter(it => ticks.facets.all(facet => belongs_under(facet, slips, gap, it.bar)))
+  claim ticks.matching(named) == named.filter(it => is_asked_for(ticks, slips, gap, it.bar))
 
   prove every candidate in named {
     every facet in ticks.facets {
@@ -124,6 +136,61 @@ pub proof fn the_list_is_right(slips: [Slip], gap: Gap, named: [Candidate], tick
   } by {
     each_facet_picks_its_bars(slips, gap, facet, candidate.bar)
   }
+}
+
+// The harm to avoid is losing a blue by also asking for teal.
+pub proof fn another_answer_loses_no_bar(named: [Candidate], ticks: Ticks, facet: Facet) {
+  require facet is not :against(_, _)
+  require any ticked in ticks.facets { question_of(ticked) == question_of(facet) }
+  claim every candidate in ticks.matching(named) {
+    ticks.choosing(facet).matching(named).has(candidate)
+  }
+}
+
+// The harm to avoid is a bar that fights with her wall, and is let in by its hue.
+pub proof fn no_trait_excuses_a_behavior(
+  slips: [Slip],
+  gap: Gap,
+  named: [Candidate],
+  ticks: Ticks,
+  facet: Facet,
+  bar: Bar,
+) {
+  require facet is :against(_, _) and ticks.facets.has(facet)
+  require ticks.matching(named).has(Candidate(slips, gap, bar))
+  claim belongs_under(facet, slips, gap, bar)
+
+  each_facet_picks_its_bars(slips, gap, facet, bar)
+}
+
+// A trait's box can be ticked before or after any other box.
+pub proof fn the_order_of_ticks_makes_no_difference(
+  named: [Candidate],
+  ticks: Ticks,
+  facet: Facet,
+  other: Facet,
+) {
+  require facet is not :against(_, _)
+
+  spec one_way = ticks.choosing(facet).choosing(other)
+  spec other_way = ticks.choosing(other).choosing(facet)
+  claim one_way.matching(named) == other_way.matching(named)
+
+  prove every ticked: Facet { one_way.facets.has(ticked) == other_way.facets.has(ticked) } by {
+    a_tick_changes_only_its_question(ticks, facet, ticked)
+    a_tick_changes_only_its_question(ticks, other, ticked)
+    a_tick_changes_only_its_question(ticks.choosing(facet), other, ticked)
+    a_tick_changes_only_its_question(ticks.choosing(other), facet, ticked)
+  }
+
+  the_same_ticks_list_the_same_bars(named, one_way, other_way)
+}
+
+proof fn the_same_ticks_list_the_same_bars(named: [Candidate], one: Ticks, other: Ticks) {
+  require every facet: Facet { one.facets.has(facet) == other.facets.has(facet) }
+  claim one.matching(named) == other.matching(named)
+
+  filter_same(named, it => one.admits(it), it => other.admits(it))
 }
 
 // The harm to avoid is praise that a slip in the shoebox contradicts.
@@ -158,10 +225,12 @@ spec fn question_of(facet: Facet) -> Question {
   }
 }
 
-// Ticking a box unticks just the other answers to its question, and unticking one leaves the rest.
+// Ticking a behavior unticks just the other answers to its question. Ticking a trait's box unticks
+// nothing, and unticking any box leaves the rest.
 pub proof fn a_tick_changes_only_its_question(ticks: Ticks, facet: Facet, other: Facet) {
+  spec is_replaced = facet is :against(_, _) and question_of(other) == question_of(facet)
   claim ticks.choosing(facet).facets.has(other)
-    == (other == facet or (ticks.facets.has(other) and question_of(other) != question_of(facet)))
+    == (other == facet or (ticks.facets.has(other) and not is_replaced))
   claim ticks.without(facet).facets.has(other) == (ticks.facets.has(other) and other != facet)
 }
 
@@ -218,10 +287,7 @@ pub proof fn a_colors_tick_lasts_as_long_as_it_does(
 ) {
   require stays(gap, pinned) and ticks.facets.has(:against(:layer(pinned), behavior))
   require behavior != :needs_clear  // No color's line has that box.
-  require every facet in ticks.fitted_to(gap.staying()).facets {
-    belongs_under(facet, slips, gap, bar)
-  }
-
+  require is_asked_for(ticks.fitted_to(gap.staying()), slips, gap, bar)
   claim pair_is(behavior, slips, gap, pinned, bar)
 
   no_tick_is_out_of_sight(gap.staying(), ticks, :against(:layer(pinned), behavior))

@@ -140,9 +140,8 @@ pub type Ticks { pub readonly facets: List<Facet> }
 pub fn Ticks.new() -> Ticks { Ticks { facets: [] } }
 
 pub fn Ticks.choosing(self, facet: Facet) -> Ticks {
-  Ticks {
-    facets: @facets.filter(other => other != facet and not other.is_rival_of(facet)) + [facet],
-  }
+  if @facets.has(facet) { return self }
+  Ticks { facets: @facets.filter(other => not other.is_rival_of(facet)) + [facet] }
 }
 
 pub fn Ticks.without(self, facet: Facet) -> Ticks {
@@ -181,7 +180,7 @@ fn Ticks.extended_to_wall(self, color: Bar) -> Ticks {
 }
 
 // A bar has to fit each tick, or else another that's under the same trait.
-fn Ticks.admits(self, candidate: Candidate) -> Bool {
+pub fn Ticks.admits(self, candidate: Candidate) -> Bool {
   @facets.all(
     facet => candidate.fits(facet)
       or @facets.any(other => other.shares_trait_with(facet) and candidate.fits(other))
