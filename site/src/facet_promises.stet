@@ -177,10 +177,10 @@ pub proof fn the_order_of_ticks_makes_no_difference(
   claim one_way.matching(named) == other_way.matching(named)
 
   prove every ticked: Facet { one_way.facets.has(ticked) == other_way.facets.has(ticked) } by {
-    a_tick_changes_only_its_question(ticks, facet, ticked)
-    a_tick_changes_only_its_question(ticks, other, ticked)
+    a_tick_changes_only_its_question(ticks, facet, ticked)  // One order starts here.
     a_tick_changes_only_its_question(ticks.choosing(facet), other, ticked)
-    a_tick_changes_only_its_question(ticks.choosing(other), facet, ticked)
+    a_tick_changes_only_its_question(ticks, other, ticked)
+    a_tick_changes_only_its_question(ticks.choosing(other), facet, ticked)  // The other ends here.
   }
 
   the_same_ticks_list_the_same_bars(named, one_way, other_way)
