@@ -33,3 +33,33 @@ All of it was on the built site, in Chromium. No other browser or screen reader 
 - A second tab's changes, during a move by keyboard and while the page was left and then returned to. A full storage, a killed browser, and saved text with repeated names, nulls or 100,000 brackets.
 - Searches with accents, curly quotes and wide letters, screens from 320 to 1366 wide, and turning a tablet with a drawer open.
 - 5,000 slips of her own on a wall of eight, where a tick or a pin took under 0.2 s, and a form 0.5 s.
+
+## 2027-01-08, a second look, at ec9ca47
+
+One more small bug. Again no count, list or warning was wrong. The bug above is still open.
+
+### The bug: by keyboard, the next move can take the wrong layer of clear
+
+- **Input.** On a fresh page, pin Canary, Clear, Kingfisher and Clear. On layer 4's handle press Space, Up three times, and Space. The wall is now Clear, Canary, Clear, Kingfisher. To bring that same layer back out by one, press Space, Down and Space.
+- **Right answer.** Canary, Clear, Clear, Kingfisher, with no warning. The focus should stay on the layer that she dropped, as it does for a bar that's in the wall just once. The page itself announces "Dropped Clear, 1 of 4".
+- **What it did.** The drop left the focus on the other Clear, in layer 3, whose handle is also called "Move Clear". So the second move took the clear from between the two colors, and gave Clear, Canary, Kingfisher, Clear, where Canary and Kingfisher darken. The page does warn of that, and Undo brings the wall back.
+
+### For the owner to decide
+
+Each of these was seen, and could hurt her, but may be as intended.
+
+1. **A damaged wall is praised without a hedge.** Save Canary, Delft and Lapis, which cracks, with Delft spelled `"delf"`. The panel reads "This wall sits quietly." The alert that layers may be missing is at the top of the page, where a phone's drawer covers it. Should the praise be hedged, as it is for a slip that can't be read?
+2. **Throwing away a damaged wall's text is final.** It doesn't ask, Undo stays off, and there's no "Put it back" as there is for an unreadable slip. That text is the only record of the missing layers.
+3. **Zoomed far in, a form's past pairings can't be read.** In a window of 455 by 217, which is a small laptop's at 300%, they scroll in a strip 25 pixels high. At 341 by 162, or 400%, none of them shows. At 200% they get 133 pixels.
+4. **Shift+Tab can land on a behavior's box that's hidden under the headings.** At 1366 by 768, with eight colors pinned, go back from the last line of boxes. The first two lines stay hidden while they have the focus, and Space ticks a box that she can't see. It didn't happen with six colors.
+
+### What was tried
+
+All of it was on the built site, in Chromium, with phones and zoom emulated. No other browser or screen reader was tried.
+
+- All 60 forms, scrolled to the end on a laptop and on a phone. Each of the 809 slips reads the same from both of its bars, and every other bar is under "Never tried". On each of the 60 walls of one layer, every card's tags agreed with those forms.
+- 200 moves by keyboard in 40 random walls, most with repeated bars. The order, the warnings, and the layers that each stain, crack and question mark is drawn on all agreed with the forms. Also dragging by mouse and by finger, moving by taps, and pinning while a layer is lifted.
+- Storage that's blocked, site data cleared under an open tab, a slip filed while another tab was frozen, a slip thrown away just before a crash, and "Save again" on a wall that another tab has changed. None lost anything without warning, or brought back a slip that she had thrown away.
+- Links to a form with odd parameters, quick Escapes, Back and Forward over a half-written slip, and coming back to the page from another.
+- Five languages in five time zones from UTC−11 to UTC+14, years of two digits, notes with emoji, markup and control characters, a search typed by an input method, and dark mode.
+- Long walls. A tick, a pin, a removal or an undo took up to 0.3 s on 30 layers, and 1.1 s on 60.
