@@ -30,6 +30,10 @@ pub fn layers_shown(tab: BrowserTab) -> List<Text> { tab.texts(css(".layer-name"
 
 pub fn notices(tab: BrowserTab) -> List<Text> { tab.texts(css(".notice strong")) }
 
+pub fn clean_remarks(tab: BrowserTab) -> List<Text> {
+  tab.texts(css(".remark", showing: "keeps them clean"))
+}
+
 pub fn on_card(title: Str, selector: Str) -> Text {
   css(".bar-card:has([aria-label=\"Open {title}\"]) {selector}")
 }
