@@ -135,11 +135,11 @@ test "a form doesn't say that a bar sits quietly while its crack can't be read" 
   expect tab.texts(css("dialog .tags li")) == ["Quiet by readable slips", "Alike by readable slips"]
 }
 
+const praise: List<Str> = ["sits quietly", "moves alike", "only needs clear", "keeps them clean"]
+
 fn plain_praise(tab: BrowserTab) -> List<Str> {
   shown = tab.screen().lower_ascii()
-  ["sits quietly", "moves alike", "only needs clear"].filter(
-    words => shown.contains(words) or tab.count(css("[aria-label*=\"{words}\" i]")) > 0
-  )
+  praise.filter(words => shown.contains(words) or tab.count(css("[aria-label*=\"{words}\" i]")) > 0)
 }
 
 test "anywhere on the page, there's plain praise just while every slip can be read" {
@@ -153,8 +153,16 @@ test "anywhere on the page, there's plain praise just while every slip can be re
     expect plain_praise(tab) == []
     tab.store(:unsent, "slips", listing([]))
     wait(1s)
-    expect plain_praise(tab) == ["sits quietly", "moves alike", "only needs clear"]
+    expect plain_praise(tab) == praise[..3]
   }
+}
+
+test "the same goes for a wall that keeps two colors apart" {
+  tab = open_with(["Canary", "Clear", "Kingfisher"])
+  expect plain_praise(tab) == praise
+  tab.store(:unsent, "slips", listing([unknown_bar]))
+  wait(1s)
+  expect plain_praise(tab) == []
 }
 
 test "a slip that an earlier version saved with no box ticked is still a clean test" {

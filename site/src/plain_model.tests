@@ -7,8 +7,8 @@ import test_tabs { BrowserTab, css, wait }
 import time
 import ./bars { Bar, Hue, Opacity, Reheating, Stiffness }
 import ./helpers {
-  bars_shown, forewarnings, hunt, layers_shown, notices, on_card, open_with, place_shown,
-  traits_ticked,
+  bars_shown, clean_remarks, forewarnings, hunt, layers_shown, notices, on_card, open_with,
+  place_shown, traits_ticked,
 }
 import ./shoebox { studio_slips }
 import ./slips { Slip }
@@ -266,6 +266,34 @@ fn Model.notices(self) -> List<Text> {
   if due.is_empty() and has_pair { ["This wall sits quietly."] } else { due }
 }
 
+fn Model.stays_clean(self, bar: Bar) -> Bool {
+  for at, layer in @layers {
+    for neighbor in [at - 1, at + 1].filter_map(it => @layers.get(it)) {
+      if layer == bar
+          and neighbor != bar
+          and [Column.darkens, :untried].any(column => @says(column, bar, neighbor, true)) {
+        return false
+      }
+    }
+  }
+
+  true
+}
+
+fn Model.clean_remarks(self) -> List<Text> {
+  var due = List<Text>()
+  for at, outer in @layers {
+    if @layers[..at].has(outer) or not @stays_clean(outer) { continue }
+    for inner in Bar.all {
+      if @layers[..at].has(inner) and @stays_clean(inner) and @says(:darkens, inner, outer, true) {
+        due.push("The glass between {inner.title} and {outer.title} keeps them clean.")
+      }
+    }
+  }
+
+  due
+}
+
 fn take_step(tab: BrowserTab, edit model: Model, step: Step) {
   layers = copy model.layers
   match step {
@@ -369,6 +397,7 @@ fn expect_agreement(steps: [Step]) {
     wait(1s)  // Otherwise the next click may be taken for half of a double one.
     expect layers_shown(tab) == titles(model.layers)
     expect notices(tab).sorted() == model.notices().sorted()
+    expect clean_remarks(tab).sorted() == model.clean_remarks().sorted()
     expect bars_shown(tab) == titles(model.listed(model.ticks))
     expect tab.texts(css(".bar-card :is(.tone-cracked, .tone-darkens, .tone-untried)"))
       == model.listed(model.ticks).flat_map(bar => model.warnings_on_card(bar))
@@ -484,5 +513,21 @@ test "the page agrees with it on clear that her own slips set against a color th
     :file_in_another_tab(Firing { ..stain, other: :kingfisher, cracked: true }),
     :put_clear(1),
     :pin(:clear),
+  ])
+}
+
+test "the page agrees with it on which colors are kept clean, as untried glass comes and goes" {
+  set_time_limit(120s)
+  sound = Firing {
+    one: :moonlight,
+    other: :canary,
+    moved_alike: true,
+    darkened: false,
+    cracked: false,
+  }
+
+  expect_agreement([
+    :put_clear(0), :hunt(0), :pin(:moonlight), :hunt(2), :pin(:clear), :pin(:clear), :pin(:canary),
+    :pin(:moonlight), :file_in_another_tab(sound),
   ])
 }

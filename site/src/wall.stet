@@ -155,10 +155,12 @@ fn would_darken(slips: [Slip], neighbor: Bar?, bar: Bar) -> Bool {
 // Something that's worth knowing about two bars in the wall, and falls short of a warning.
 pub type Remark = kept_apart(Bar, Bar) | moved_differently(Bar, Bar)
 
+// Wherever it touches another bar, the two have been tested and didn't darken.
 spec fn is_clean(slips: [Slip], layers: [Bar], bar: Bar) -> Bool {
-  every warning: Warning {
-    if warning.trouble == :darkens and is_due(slips, layers, warning) {
-      layers[warning.inner] != bar and layers[warning.outer] != bar
+  every seam in 1..layers.size {
+    (inner, outer) = (layers[seam - 1], layers[seam])
+    if inner != outer and (inner == bar or outer == bar) {
+      was_tested(slips, inner, outer) and not has_darkened(slips, inner, outer)
     }
   }
 }
@@ -170,7 +172,7 @@ fn stained_bars(slips: [Slip], layers: [Bar]) -> List<Bar> {
   layers.filter(bar => stains.any(it => layers[it.inner] == bar or layers[it.outer] == bar))
 }
 
-// No color is said to be kept clean while there's a warning that it darkens.
+// The harm to avoid is a stain on a color that was said to be kept clean.
 spec fn is_fair(slips: [Slip], layers: [Bar], remark: Remark) -> Bool {
   :kept_apart(one, other) = remark else return true
   has_darkened(slips, one, other)
