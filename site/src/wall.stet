@@ -165,11 +165,19 @@ spec fn is_clean(slips: [Slip], layers: [Bar], bar: Bar) -> Bool {
   }
 }
 
-fn stained_bars(slips: [Slip], layers: [Bar]) -> List<Bar> {
-  claim every bar in layers { result.has(bar) == not is_clean(slips, layers, bar) }
+// The bars that may darken, since they touch one that they darkened with or were never tried with.
+fn bars_at_risk(slips: [Slip], layers: [Bar]) -> List<Bar> {
+  claim every bar: Bar { result.has(bar) == not is_clean(slips, layers, bar) }
 
-  stains = warnings(slips, layers).filter(warning => warning.trouble == :darkens)
-  layers.filter(bar => stains.any(it => layers[it.inner] == bar or layers[it.outer] == bar))
+  var at_risk = List<Bar>()
+  for seam in 1..layers.size {
+    (inner, outer) = (layers[seam - 1], layers[seam])
+    if inner != outer and (findings(slips, inner, outer)?.darkens else true) {
+      at_risk.extend([inner, outer])
+    }
+  }
+
+  at_risk
 }
 
 // The harm to avoid is a stain on a color that was said to be kept clean.
@@ -180,16 +188,19 @@ spec fn is_fair(slips: [Slip], layers: [Bar], remark: Remark) -> Bool {
     and is_clean(slips, layers, other)
 }
 
-pub fn remarks(slips: [Slip], layers: [Bar]) -> List<Remark> {
+// `has_unreadable` says whether there's a slip that can't be read, which may be about any pair.
+pub fn remarks(slips: [Slip], layers: [Bar], has_unreadable: Bool) -> List<Remark> {
   claim every remark in result { is_fair(slips, layers, remark) }
+  claim every remark in result { not (has_unreadable and remark is :kept_apart(_, _)) }
 
   var made = List<Remark>()
   bars = bars_in(layers)
-  stained = stained_bars(slips, layers)
+  at_risk = bars_at_risk(slips, layers)
   for at, outer in bars {
     for inner in bars[..at] {
       found = findings(slips, inner, outer) else continue
-      if found.darkens and not stained.has(inner) and not stained.has(outer) {
+      if found.darkens and not (has_unreadable or at_risk.has(inner) or at_risk.has(outer)) {
+        prove is_fair(slips, layers, :kept_apart(inner, outer))
         made.push(:kept_apart(inner, outer))
       }
 
