@@ -1,5 +1,5 @@
 import test_tabs { BrowserTab, css, in_row, wait }
-import ./helpers { file_slip, notices, open_with }
+import ./helpers { clean_remarks, file_slip, notices, open_with }
 
 with test_tabs
 
@@ -172,4 +172,34 @@ test "a slip that an earlier version saved with no box ticked is still a clean t
   tab.store(:unsent, "slips", `{"slips":[{` + "{pair},{unticked}" + `}],"unreadable":[]}`)
   tab.reload()
   expect notices(tab) == ["This wall sits quietly."] and alerts(tab).is_empty()
+}
+
+const clean_test = `{"first":"canary","second":"lapis","day":"2026-06-05",`
+  + `"moved_alike":true,"darkened":false,"cracked":false,"note":""}`
+
+fn open_kept_apart(entry: Str) -> BrowserTab {
+  tab = open_with(["Canary", "Clear", "Kingfisher"])
+  tab.store(:unsent, "slips", listing([entry]))
+  tab.reload()
+  tab
+}
+
+test "a saved slip that has lost an answer can't be read" {
+  entry =
+    clean_test.replace(each(`"moved_alike":true,`, `"darkened":false,`, `"cracked":false,`), "")
+  tab = open_kept_apart(entry)
+  expect alerts(tab) == ["1 saved entry among your slips can’t be read."]
+  expect notices(tab) == ["No warning from the slips that can be read."]
+  expect clean_remarks(tab) == []
+  tab.click("Show what was saved")
+  expect tab.texts(css(".unreadable code")) == [entry]
+  tab.click("Throw away unreadable entry 1")
+  expect notices(tab) == ["This wall sits quietly."] and clean_remarks(tab).size == 1
+}
+
+test "a saved slip that has lost only its note counts" {
+  tab = open_kept_apart(clean_test.replace(`"cracked":false,"note":""`, `"cracked":true`))
+  expect alerts(tab).is_empty() and clean_remarks(tab).size == 1
+  tab.click("Pin Lapis")
+  expect notices(tab).has("Canary and Lapis cracked in testing.")
 }
