@@ -83,3 +83,36 @@ test "damage costs only the slip that it touches, and makes none up" (slip: Slip
     expect SavedSlips.from_text(json.encode(saved)) == saved
   }
 }
+
+// Each member of a saved slip, or none where it has been lost. `kiln` is from another version.
+data Members { moved_alike: Bool?, darkened: Bool?, cracked: Bool?, note: Text?, kiln: u8? }
+Members is Json
+
+test "wherever it's saved, a slip counts just if it has all three answers" (members: Members) {
+  pair = `{"first":"canary","second":"cobalt","day":"2026-06-05"`
+  entry = if json.encode(members) == `{}` {
+    pair + `}`
+  } else {
+    pair + "," + json.encode(members)[1..]
+  }
+
+  whole = `{"slips":[` + entry + "]}"
+  cut_short = `{"slips":[` + entry
+  saved =
+    SavedSlips.from_text(each(whole, cut_short, json.encode(SavedSlips { unreadable: [entry] })))
+  if members is Members {
+    moved_alike: some(moved_alike),
+    darkened: some(darkened),
+    cracked: some(cracked),
+    ..,
+  } {
+    note = members.note else ""
+    expect saved.slips == [Slip { ..crack, moved_alike, darkened, cracked, note }]
+    expect saved.unreadable.all(text => not text.contains(entry))
+  } else {
+    expect saved.slips.is_empty() and saved.unreadable.size == 1
+    expect saved.unreadable[0].contains(entry)
+  }
+
+  expect SavedSlips.from_text(json.encode(saved)) == saved
+}
