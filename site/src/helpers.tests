@@ -76,6 +76,17 @@ pub fn file_slip(tab: BrowserTab, yes_to: [SlipQuestion] = []) {
   tab.click("File the slip")
 }
 
+// A slip as it might be saved, with no note. Each answer is no unless it's in `yes_to`.
+pub fn slip_text(
+  first: Str,
+  second: Str,
+  yes_to: [SlipQuestion] = [],
+  day: Str = "2026-06-05",
+) -> Text {
+  answers = SlipQuestion.all.map(question => "\"{question.name}\":{yes_to.has(question)}")
+  "\{\"first\":\"{first}\",\"second\":\"{second}\",\"day\":\"{day}\",{answers.join(",")}}"
+}
+
 // Every way to lose the byte at `at`: by a cut, a gap, or another in its place.
 pub fn damaged_at(text: Str, at: Int) -> List<Text> {
   (before, after) = (text.bytes[..at], text.bytes[at + 1..])

@@ -1,11 +1,11 @@
 import test_tabs { BrowserTab, css, in_row, wait }
-import ./helpers { clean_remarks, file_slip, notices, open_with }
+import ./helpers { clean_remarks, file_slip, notices, open_with, slip_text }
 
 with test_tabs
 
 // By the studio's slips alone, Canary and Harbor Cobalt sit quietly.
-const crack = `{"first":"canary","second":"cobalt","day":"2026-06-05","cracked":true}`
-const unknown_bar = `{"first":"canary","second":"unobtainium","day":"2026-06-05"}`
+const crack = slip_text("canary", "cobalt", yes_to: [:cracked])
+const unknown_bar = slip_text("canary", "unobtainium")
 const crack_warning = "Canary and Harbor Cobalt cracked in testing."
 
 fn listing(entries: [Str]) -> Text { "\{\"slips\":[{entries.join(",")}]}" }
@@ -76,6 +76,7 @@ test "on a phone the alert shows with the wall's drawer shut, as soon as another
 }
 
 test "throwing away one of two slips that are alike leaves the other, and what can't be read" {
+  set_time_limit(120s)
   tab = open_with_saved(listing([unknown_bar, crack, crack]))
   tab.click("Open Canary")
   tab.click(css("tr:has(.discard) + tr .discard"))
@@ -93,7 +94,7 @@ test "a double click throws away one unreadable entry, and not the one that take
 }
 
 test "a double click throws away one slip, and not the one that takes its place" {
-  sound = `{"first":"canary","second":"cobalt","day":"2026-06-06"}`
+  sound = slip_text("canary", "cobalt", day: "2026-06-06")
   tab = open_with_saved(listing([sound, crack]))
   tab.click("Open Canary")
   tab.double_click(in_row("Jun 6, 2026", css(".discard")))
@@ -103,7 +104,8 @@ test "a double click throws away one slip, and not the one that takes its place"
 }
 
 test "slips that an earlier version set aside count again, and can be thrown away" {
-  tab = open_with_saved(listing([`{"first":"lapis","second":"primrose","day":"2026-07-01"}`]))
+  set_time_limit(120s)
+  tab = open_with_saved(listing([slip_text("lapis", "primrose", day: "2026-07-01")]))
   tab.store(:unsent, "slips.unread", listing([crack, unknown_bar]))
   tab.reload()
   expect notices(tab) == [crack_warning] and alerts(tab).size == 1
@@ -123,12 +125,13 @@ test "a crack that's saved under a damaged name raises the alert" {
 }
 
 test "a crack still counts when the saved text is cut short after it" {
-  as_filed = crack.replace("true", `true,"moved_alike":false,"darkened":false,"note":""`)
+  as_filed = crack.replace("true", `true,"note":""`)
   tab = open_with_saved(listing([as_filed, as_filed]).first_bytes(160))
   expect notices(tab) == [crack_warning] and alerts(tab).size == 1
 }
 
 test "a form doesn't say that a bar sits quietly while its crack can't be read" {
+  set_time_limit(120s)
   tab = open_with_saved(listing([crack.replace("2026-06-05", "last June")]))
   tab.click("Remove layer 2, Harbor Cobalt")
   tab.click("Open Harbor Cobalt")

@@ -9,23 +9,30 @@ pub data SavedSlips { slips: List<Slip> = [], unreadable: List<Text> = [] }
 pub SavedSlips is Json { is_saved = true }
 
 // The same JSON, with its slips not yet read.
-data Envelope { slips: List<json.RawJson>, unreadable: List<Text> = [] }
+data Envelope { slips: List<json.RawJson> = [], unreadable: List<Text> = [] }
 Envelope is Json
 
-// The parts of a slip that have defaults, without those defaults.
-data Answers { moved_alike: Bool, darkened: Bool, cracked: Bool, note: Text }
+// A slip's answers without their defaults, by which one that's missing would be read as a no.
+data Answers { moved_alike: Bool, darkened: Bool, cracked: Bool }
 Answers is Json
 
 // What couldn't be read before is tried again, since this version of the page may know its bars.
 pub fn SavedSlips.from_text(text: Str) -> SavedSlips {
-  claim every saved: SavedSlips {
-    if saved.unreadable.is_empty() and json.spells(text, saved) { result == saved }
+  // Text that's just as the page writes it has every answer.
+  if read_strictly<SavedSlips>(text) is some(whole)
+      and whole.unreadable.is_empty()
+      and json.encode(whole) == text {
+    return whole
   }
-
-  if read_strictly<SavedSlips>(text) is some(whole) and whole.unreadable.is_empty() { return whole }
 
   envelope = read_strictly<Envelope>(text) else return read_each(salvage(text))
   read_each((envelope.slips.map(entry => entry.json()) + envelope.unreadable).flat_map(salvage))
+}
+
+// Every slip that the page has saved means what it did.
+pub proof fn reads_back(saved: SavedSlips) {
+  require saved.unreadable.is_empty()
+  claim SavedSlips.from_text(json.encode(saved)) == saved
 }
 
 // Splits text, which needn't be JSON, into the whole slips in it and one entry for all the rest.
@@ -36,9 +43,7 @@ fn salvage(text: Str) -> List<Text> {
   for start, byte in text.bytes {
     if byte != '{' or start < done { continue }
     object = leading_object(text[start..]) else continue
-
-    // A stray brace could end a slip before its "cracked".
-    if has_every_answer(object) and read_slip(object) is not none {
+    if read_slip(object) is not none {
       entries.push(object)
       rest.add("{text[done..start]}…")
       done = start + object.size
@@ -66,23 +71,20 @@ fn leading_object(text: Str) -> Str? {
   none
 }
 
-fn has_every_answer(entry: Str) -> Bool { json.try_decode<Answers>(entry) is not none }
-
 fn read_strictly<T: Json + Owned>(text: Str) -> T? {
   json.decode_strict<T>(text) catch _ { return none }
 }
 
-// A name that a slip doesn't have may be a damaged "cracked", unless every answer is there too.
+// The harm to avoid is an answer that isn't there passing for a no.
 spec fn records(entry: Str, slip: Slip) -> Bool {
-  json.means(entry, slip)
-    and (json.means_strictly(entry, slip) or any answers: Answers { json.means(entry, answers) })
+  json.means(entry, slip) and any answers: Answers { json.means(entry, answers) }
 }
 
 fn read_slip(entry: Str) -> Slip? {
   claim every slip: Slip { (result == slip) == records(entry, slip) }
 
-  slip = try json.try_decode<Slip>(entry)
-  if has_every_answer(entry) or read_strictly<Slip>(entry) == slip { slip } else { none }
+  if json.try_decode<Answers>(entry) is none { return none }
+  json.try_decode<Slip>(entry)
 }
 
 fn read_each(entries: [Text]) -> SavedSlips {

@@ -1,8 +1,8 @@
 import time
 import ./bars { Bar }
-import ./helpers { damaged_at }
+import ./helpers { damaged_at, slip_text }
 
-const crack_text = `{"first":"canary","second":"cobalt","day":"2026-06-05","cracked":true}`
+const crack_text = slip_text("canary", "cobalt", yes_to: [:cracked])
 
 const crack = Slip {
   first: :canary,
@@ -13,12 +13,13 @@ const crack = Slip {
 
 test "an entry that isn't a slip is kept, and so are the slips on both sides of it" {
   damaged = each(
-    `{"first":"canary","second":"unobtainium","day":"2026-06-05"}`,
-    `{"first":"canary","second":"canary","day":"2026-06-05"}`,
-    `{"first":"canary","second":"lapis","day":"2026-02-30"}`,
-    `{"first":"canary","second":"lapis","day":"2026-06-05","cracked":"yes"}`,
-    `{"first":"canary","second":"lapis","day":"2026-06-05","cracked":null}`,
-    `{"first":"canary","second":"lapis","day":"2026-06-05","crazed":true}`,
+    slip_text("canary", "unobtainium"),
+    slip_text("canary", "canary"),
+    slip_text("canary", "lapis", day: "2026-02-30"),
+    crack_text.replace("true", `"yes"`),
+    crack_text.replace("true", "null"),
+    crack_text.replace("cracked", "crazed"),
+    `{"first":"canary","second":"lapis","day":"2026-06-05"}`,
     `{"first":"canary"}`,
     `null`,
     `[7]`,

@@ -2,7 +2,7 @@ import json
 import test_tabs { css, open_tab, wait }
 import ./helpers {
   clean_remarks, file_slip, forewarnings, layers_shown, notices, open_laptop_with_ten_layers,
-  open_with,
+  open_with, slip_text,
 }
 
 with test_tabs
@@ -250,8 +250,8 @@ test "clear that lifts a darkening leaves the wall's other warnings, and can bri
 
 test "more clear isn't offered for a color that darkens with clear" {
   tab = open_with(["Clear", "Lapis", "Clear"])
-  stain = `{"slips":[{"first":"lapis","second":"clear","day":"2026-06-05","darkened":true}]}`
-  tab.store(:unsent, "slips", stain)
+  stain = slip_text("lapis", "clear", yes_to: [:darkened])
+  tab.store(:unsent, "slips", "\{\"slips\":[{stain}]}")
   tab.reload()
   expect notices(tab)
     == ["Clear and Lapis darken where they touch.", "Lapis and Clear darken where they touch."]
@@ -290,9 +290,8 @@ test "both buttons say that clear is untried with Primrose, and nothing once it'
 
 test "by her own slips, clear is said to darken just the colors that it would touch" {
   tab = open_with(["Lapis", "Canary", "Kingfisher"])
-  stains = ["lapis", "canary", "kingfisher"].map(
-    name => `{"first":"clear","second":"` + name + `","day":"2026-06-05","darkened":true}`
-  )
+  stains =
+    ["lapis", "canary", "kingfisher"].map(name => slip_text("clear", name, yes_to: [:darkened]))
   tab.store(:unsent, "slips", "\{\"slips\":[{stains.join(",")}]}")
   wait(1s)
   expect forewarnings(tab, add_clear) == ["Clear darkens on Kingfisher"]
