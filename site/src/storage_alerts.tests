@@ -1,4 +1,4 @@
-import test_tabs { BrowserTab, css, open_tab }
+import test_tabs { BrowserTab, TabStorageArea, css, open_tab }
 import ./helpers { file_slip, layers_shown, notices, open_with }
 
 with test_tabs
@@ -16,7 +16,19 @@ const changes: List<List<Text>> = [
   ],
   ["Show what was saved", "Throw away unreadable entry 1"],
   ["Show what was saved", "Throw away unreadable entry 2"],
+  ["Show the wall that was saved", "Throw away the unreadable wall"],
 ]
+
+const damaged_wall = `{"layers":["canary","moonlight","del`
+
+fn open_with_damage() -> BrowserTab {
+  tab = open_tab("/")
+  tab.store(:local, "wall", damaged_wall)
+  tab.store(:unsent, "slips.unread", "7")
+  tab.store(:unsent, "slips", "8")
+  tab.reload()
+  tab
+}
 
 fn her_work(tab: BrowserTab) -> List<Text> {
   layers_shown(tab) + notices(tab) + tab.texts(css(".unreadable strong"))
@@ -25,11 +37,7 @@ fn her_work(tab: BrowserTab) -> List<Text> {
 test "a change that couldn't be saved is either saved later, or lost only once she's been asked" {
   clicks = changes[each(0..changes.size)]
   stays_full = each(true, false)
-  tab = open_tab("/")
-  tab.store(:local, "wall", `{"layers":["canary","moonlight"]}`)
-  tab.store(:unsent, "slips.unread", "7")
-  tab.store(:unsent, "slips", "8")
-  tab.reload()
+  tab = open_with_damage()
   tab.set_storage_full(true)
   for target in clicks { tab.click(target) }
   made = her_work(tab)
@@ -39,6 +47,22 @@ test "a change that couldn't be saved is either saved later, or lost only once s
   tab.reload()
   expect (her_work(tab) != made, tab.browser_messages().has("Leave site?"))
     == (stays_full, stays_full)
+}
+
+test "no change is kept only where a crash can take it" {
+  clicks = changes[each(0..changes.size)]
+  tab = open_with_damage()
+  for target in clicks { tab.click(target) }
+  made = her_work(tab)
+
+  // A crash can put every area but :unsent back as it was.
+  for area in [TabStorageArea.local, :device, :session, :tab] {
+    for key in tab.stored_keys(area) { tab.store(area, key, none, is_heard: false) }
+  }
+
+  tab.store(:local, "wall", damaged_wall, is_heard: false)
+  tab.reload()
+  expect her_work(tab) == made
 }
 
 test "saving again doesn't erase a slip that another tab has filed meanwhile" {
