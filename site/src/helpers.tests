@@ -21,7 +21,7 @@ pub fn open_laptop_with_ten_layers() -> BrowserTab {
   tab = open_tab("/")
   tab.resize(1366, 768)
   inner = `"canary","delft","clear","kingfisher","saffron"`
-  tab.store(:local, "wall", `{"layers":[` + inner + `,"lapis","spruce","ember","jade","ivory"]}`)
+  tab.store(:unsent, "wall", `{"layers":[` + inner + `,"lapis","spruce","ember","jade","ivory"]}`)
   wait(1s)
   tab
 }

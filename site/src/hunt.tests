@@ -33,7 +33,7 @@ fn under(tab: BrowserTab, behavior: Str) -> List<Text> {
 test "every place is offered, and choosing one isn't a change, a step to undo or saved" {
   tab = open_with(["Canary", "Delft"])
   tab.reload()
-  saved = tab.stored(:local, "wall")
+  saved = tab.stored(:unsent, "wall")
   tab.click("Hunting at the outside")
   expect tab.texts(role(:option)) == [
     "under layer 1",
@@ -44,7 +44,7 @@ test "every place is offered, and choosing one isn't a change, a step to undo or
   ]
   tab.click(role(:option, "under layer 1"))
   expect place_shown(tab) == "under layer 1" and layers_shown(tab) == ["Canary", "Delft"]
-  expect tab.is_disabled("Undo") and tab.stored(:local, "wall") == saved
+  expect tab.is_disabled("Undo") and tab.stored(:unsent, "wall") == saved
 }
 
 test "the keys choose a place, and those that they pass cost no tick and no search" {
@@ -165,7 +165,7 @@ test "another tab's change sends the place back, and costs no tick of a color th
   hunt(tab, "instead of layer 3, Delft")
   tab.click("Lapis: Sits quietly")
   tab.store(
-    :local,
+    :unsent,
     "wall",
     each(`{"layers":["canary","lapis"]}`, `{"layers":["canary","delft","lapis"]}`),
   )
@@ -177,7 +177,7 @@ test "the open list of places follows another tab's change" {
   tab = open_with(["Canary", "Lapis", "Delft"])
   hunt(tab, "instead of layer 3, Delft")
   tab.click(css(".place-picker"))
-  tab.store(:local, "wall", `{"layers":["spruce"]}`)
+  tab.store(:unsent, "wall", `{"layers":["spruce"]}`)
   wait(1s)
   expect tab.texts(role(:option))
     == ["under layer 1", "instead of layer 1, Spruce", "at the outside"]
@@ -186,7 +186,7 @@ test "the open list of places follows another tab's change" {
 test "a replacement isn't made in a wall that she hasn't seen" {
   tab = open_with(["Canary", "Delft"])
   hunt(tab, "instead of layer 2, Delft")
-  tab.store(:local, "wall", `{"layers":["spruce"]}`, is_heard: false)
+  tab.store(:unsent, "wall", `{"layers":["spruce"]}`, is_heard: false)
   pin(tab, "Lapis")
   expect layers_shown(tab) == ["Spruce"] and place_shown(tab) == "at the outside"
 }

@@ -14,8 +14,23 @@ var history = undo.History<List<Bar>>.new()
 // Where she's hunting. It names a position, so every change to the wall has to set it again.
 pub var place = Place.outside
 
-live saved =
-  storage.slot("wall", SavedWall {}, from_text: read_saved, on.outside_change: catch_up())
+// The page used to keep the wall here, where a crash could take its latest changes.
+live old_wall =
+  storage.slot("wall", SavedWall {}, from_text: read_saved, on.outside_change: follow_old_wall())
+
+// The old wall stands in until her first change. It isn't copied as the page opens, since that
+// could overwrite a newer one that's about to come back from a crash.
+live saved = storage.slot(
+  "wall",
+  @old_wall.value,
+  from_text: read_saved,
+  area: :unsent,
+  on.outside_change: catch_up(),
+)
+
+fn follow_old_wall() {
+  if @saved.found is none { catch_up() }
+}
 
 fn catch_up() {
   @history.clear()

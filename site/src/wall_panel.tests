@@ -1,5 +1,5 @@
 import json
-import test_tabs { css, open_tab, wait }
+import test_tabs { TabStorageArea, css, open_tab, wait }
 import ./helpers {
   clean_remarks, file_slip, forewarnings, layers_shown, notices, open_laptop_with_ten_layers,
   open_with, slip_text,
@@ -83,7 +83,7 @@ test "the wall outlasts a reload, and Undo can't erase another tab's work" {
 
 test "a pin in a tab that was frozen doesn't erase the layers that another has added" {
   tab = open_with(["Canary"])
-  tab.store(:local, "wall", `{"layers":["canary","lapis","delft"]}`, is_heard: false)
+  tab.store(:unsent, "wall", `{"layers":["canary","lapis","delft"]}`, is_heard: false)
   tab.click("Pin Clear")
   expect layers_shown(tab) == ["Canary", "Lapis", "Delft"]
   expect tab.is_visible("Another tab had changed the wall, so that wasn’t done.")
@@ -91,7 +91,7 @@ test "a pin in a tab that was frozen doesn't erase the layers that another has a
 
 test "no change is made to a wall that she hasn't seen, and the next one works" {
   tab = open_with(["Canary", "Kingfisher"])
-  tab.store(:local, "wall", `{"layers":["lapis"]}`, is_heard: false)
+  tab.store(:unsent, "wall", `{"layers":["lapis"]}`, is_heard: false)
   tab.click(
     each(
       "Pin Delft",
@@ -109,7 +109,7 @@ test "no change is made to a wall that she hasn't seen, and the next one works" 
 
 test "a saved wall that can't be read leaves an empty one that works" {
   tab = open_tab("/")
-  tab.store(:local, "wall", `{"layers":["unobtainium"]}`)
+  tab.store(:unsent, "wall", `{"layers":["unobtainium"]}`)
   tab.reload()
   tab.click("Pin Lapis")
   expect layers_shown(tab) == ["Lapis"]
@@ -117,7 +117,11 @@ test "a saved wall that can't be read leaves an empty one that works" {
 
 test "a saved layer that can't be read raises an alert, and costs no other layer" {
   tab = open_tab("/")
-  tab.store(:local, "wall", `{"layers":["canary","unobtainium","delft"]}`)
+  tab.store(
+    each(TabStorageArea.unsent, :local),
+    "wall",
+    `{"layers":["canary","unobtainium","delft"]}`,
+  )
   tab.reload()
   expect layers_shown(tab) == ["Canary", "Delft"]
   expect tab.texts(css("[role=alert] strong")) == ["Part of the saved wall can’t be read."]
@@ -125,7 +129,7 @@ test "a saved layer that can't be read raises an alert, and costs no other layer
 
 test "a wall that can't be read is shown until she throws it away, which leaves her layers" {
   tab = open_tab("/")
-  tab.store(:local, "wall", `{"layers":["canary","del`)
+  tab.store(each(TabStorageArea.unsent, :local), "wall", `{"layers":["canary","del`)
   tab.reload()
   tab.click("Pin Lapis")
   tab.reload()
@@ -165,7 +169,7 @@ test "on any wall, a double click adds or removes just one layer" {
     }
 
     for (button, size_after) in presses {
-      tab.store(:local, "wall", "\{\"layers\":{json.encode(layers)}}")
+      tab.store(:unsent, "wall", "\{\"layers\":{json.encode(layers)}}")
       wait(1s)
       tab.double_click(button)
       expect layers_shown(tab).size == size_after
