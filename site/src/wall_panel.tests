@@ -1,5 +1,5 @@
 import json
-import test_tabs { TabStorageArea, css, open_tab, wait }
+import test_tabs { BrowserTab, TabStorageArea, css, open_tab, wait }
 import ./helpers {
   clean_remarks, file_slip, forewarnings, layers_shown, notices, open_laptop_with_ten_layers,
   open_with, slip_text,
@@ -48,6 +48,22 @@ test "a layer that's moved past two others leaves them in order" {
   tab.press("space")
   expect layers_shown(tab) == ["Clear", "Kingfisher", "Canary"]
   expect notices(tab) == ["Kingfisher and Canary darken where they touch."]
+}
+
+fn handle(layer: Int) -> Text { css(".layers li:nth-child({layer}) button:not(.layer *)") }
+
+fn press_all(tab: BrowserTab, keys: [Str]) {
+  for key in keys { tab.press(key) }
+}
+
+test "the keys move the same layer of clear twice" {
+  tab = open_with(["Canary", "Clear", "Kingfisher", "Clear"])
+  tab.focus(handle(4))
+  press_all(tab, ["space", "up", "up", "up", "space"])
+  expect tab.is_focused(handle(1))
+  press_all(tab, ["space", "down", "space"])
+  expect layers_shown(tab) == ["Canary", "Clear", "Clear", "Kingfisher"]
+  expect notices(tab) == ["This wall sits quietly."] and tab.is_focused(handle(2))
 }
 
 test "a bar can be pinned again, but not on top of itself" {
