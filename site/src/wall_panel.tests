@@ -66,6 +66,57 @@ test "the keys move the same layer of clear twice" {
   expect notices(tab) == ["This wall sits quietly."] and tab.is_focused(handle(2))
 }
 
+fn store_wall(tab: BrowserTab, layers: [Bar]) {
+  tab.store(:unsent, "wall", "\{\"layers\":{json.encode(layers)}}")
+  wait(1s)
+}
+
+// She has lifted the layer at `from`, and its gap is still there.
+fn expect_move(tab: BrowserTab, edit layers: List<Bar>, from: Int, to: Int) {
+  for _ in 0..(to - from).abs() {
+    tab.press(if to < from { "up" } else { "down" })
+  }
+
+  tab.press("space")
+  layers.insert(to, layers.remove(from))
+  expect layers_shown(tab) == layers.map(bar => "{bar.title}")
+  expect (from, to, tab.is_focused(handle(to + 1))) == (from, to, true)
+}
+
+test "from any position to any other, the keys move the layer that she's on and leave her on it" {
+  set_time_limit(120s)
+  var layers: List<Bar> = [:clear, :canary, :clear, :clear, :canary]
+  tab = open_tab("/")
+  store_wall(tab, layers)
+  from = each(0..5)
+  for to in 0..5 {
+    tab.press_in(handle(from + 1), "space")
+    expect_move(tab, edit layers, from, to)
+  }
+}
+
+// Each is a wall that another tab makes of Canary, Clear, Kingfisher, Clear, Lapis and Clear, and
+// where that leaves the layer between Kingfisher and Lapis.
+const changed_walls: List<(List<Bar>, Int)> = [
+  ([:clear, :canary, :clear, :kingfisher, :clear, :lapis, :clear], 4),
+  ([:canary, :kingfisher, :clear, :lapis, :clear], 2),
+  ([:canary, :clear, :kingfisher, :clear, :lapis], 3),
+]
+
+test "she stays on her layer while another tab adds or removes one of the same bar" {
+  set_time_limit(120s)
+  tab = open_tab("/")
+  for (changed, at) in changed_walls {
+    store_wall(tab, [:canary, :clear, :kingfisher, :clear, :lapis, :clear])
+    tab.focus(handle(4))
+    store_wall(tab, changed)
+    expect (at, tab.is_focused(handle(at + 1))) == (at, true)
+    tab.press("space")
+    var layers = copy changed
+    expect_move(tab, edit layers, at, at - 1)
+  }
+}
+
 test "a bar can be pinned again, but not on top of itself" {
   tab = open_with(["Canary"])
   expect tab.is_disabled("Pin Canary")
@@ -185,8 +236,7 @@ test "on any wall, a double click adds or removes just one layer" {
     }
 
     for (button, size_after) in presses {
-      tab.store(:unsent, "wall", "\{\"layers\":{json.encode(layers)}}")
-      wait(1s)
+      store_wall(tab, layers)
       tab.double_click(button)
       expect layers_shown(tab).size == size_after
     }
