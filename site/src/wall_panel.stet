@@ -5,6 +5,7 @@ import ./bars { Bar }
 import ./cross_section { CrossSection }
 import ./facets { Candidate, filed_under }
 import ./hunt { PlacePicker, ReplaceButton }
+import ./layer_rows { LayerRow, rows_for }
 import ./logbook
 import ./marks { BehaviorIcon, Dot }
 import ./new_slip { NewSlip }
@@ -72,41 +73,51 @@ pub view SlipForWarning() {
   }
 }
 
-// `repeat` counts the layers of the same bar that are inside this one, which tells them apart.
-data LayerRow { bar: Bar, position: Int, repeat: Int }
-
 view Layers() {
-  live rows = List.filled_by(piece.layers.size, position => {
-    bar = piece.layers[position]
-    LayerRow { bar, position, repeat: piece.layers[..position].count(inner => inner == bar) }
-  })
+  var earlier: List<LayerRow> = []
+  live rows = rows_for(piece.layers, @earlier)
+
+  task remember_rows {
+    restart on piece.layers
+
+    @earlier = @rows
+  }
+
+  // The wall alone doesn't show which layer of a bar has moved.
+  fn drop(move: sortable.Move<Int>) {
+    @earlier = @rows
+    move.apply(edit @earlier, row => row.id)
+    piece.move_layer(move.from.index, move.to.index)
+  }
 
   <Sortable
     class="layers"
     items={@rows}
-    id={it => "{it.bar.name}-{it.repeat}"}
+    id={it => it.id}
     name={it => it.bar.title}
     label="Layers, from the inside out"
-    on.move={piece.move_layer(value.from.index, value.to.index)}
+    on.move={drop(value)}
   >
     view row(layer) {
+      position = @rows.find(layer) else return
+
       <span class="layer">
-        <span class="typed">"{layer.position + 1}"</span>
+        <span class="typed">"{position + 1}"</span>
         <Dot bar={layer.bar}/>
         <button
           class="plain layer-name"
-          aria-label="Open layer {layer.position + 1}, {layer.bar.title}"
+          aria-label="Open layer {position + 1}, {layer.bar.title}"
           on.click={opened.open(layer.bar)}
         >
           {layer.bar.title}
         </button>
-        // A later layer of the same bar takes over this row. The key gives it a new button, which
+        // A neighbor of the same bar may take over this row. The key gives it a new button, which
         // ignores the second half of a double click.
         <button
           key={piece.layers.size}
           class="ghost icon small"
-          aria-label="Remove layer {layer.position + 1}, {layer.bar.title}"
-          on.click={piece.unpin(layer.position)}
+          aria-label="Remove layer {position + 1}, {layer.bar.title}"
+          on.click={piece.unpin(position)}
         >
           <Icon name={icons.x}/>
         </button>
