@@ -1,7 +1,7 @@
 import test_tabs { BrowserTab, css, open_blank_tab, role, wait }
 import ./helpers {
   SlipQuestion, bars_shown, count_beside, file_slip, forewarnings, hunt, layers_shown, notices,
-  on_card, open_with, place_shown, tags_on,
+  on_card, open_with, place_shown, slip_text, tags_on,
 }
 
 with test_tabs
@@ -240,7 +240,7 @@ test "from a warning, she replaces the blue that cracked, and can try another" {
   expect layers_shown(tab) == ["Canary", "Delft", "Clear"] and place_shown(tab) == "at the outside"
 }
 
-test "a replaced color's line and tick go, and the tick doesn't come back" {
+test "the line and tick of a color that would be replaced go, and come back with it" {
   tab = open_with(["Canary", "Delft", "Clear"])
   for box in ["Blue", "Canary: Sits quietly", "Delft: Sits quietly"] { tab.click(box) }
   expect bars_shown(tab) == ["Harbor Cobalt", "Kingfisher", "Forget-Me-Not", "Lapis"]
@@ -249,7 +249,77 @@ test "a replaced color's line and tick go, and the tick doesn't come back" {
   expect tab.is_checked("Canary: Sits quietly")
   expect bars_shown(tab) == ["Harbor Cobalt", "Forget-Me-Not", "Lapis"]
   hunt(tab, "at the outside")
+  expect tab.is_checked("Delft: Sits quietly")
+}
+
+fn press(tab: BrowserTab, button: Str) {
+  wait(1s)
+  tab.click(button)
+}
+
+test "a lone color's tick goes back to its own line, unless the wall has changed" {
+  tab = open_with(["Canary", "Delft"])
+  tab.click("Canary: Sits quietly")
+  expect bars_shown(tab).size == 40
+  press(tab, "Replace Delft in layer 2")
+  expect lines(tab) == ["Canary"] and tab.is_checked("Canary: Sits quietly")
+  expect bars_shown(tab).size == 30
+  press(tab, "Back to the outside")
+  expect tab.is_checked("Canary: Sits quietly") and tab.count(css(".cell :checked")) == 1
+  expect bars_shown(tab).size == 40
+
+  press(tab, "Replace Delft in layer 2")
+  pin(tab, "Lapis")
+  press(tab, "Back to the outside")
+  expect tab.is_checked("The whole wall: Sits quietly") and tab.count(css(".cell :checked")) == 1
+  expect bars_shown(tab).size == 16
+}
+
+const quiet_on_delft: List<Text> = [
+  "Harbor Cobalt", "Kingfisher", "Forget-Me-Not", "Midnight Ink", "Lapis",
+]
+
+fn open_with_a_tick_set_aside() -> BrowserTab {
+  tab = open_with(["Canary", "Delft", "Clear"])
+  for box in ["Blue", "Delft: Sits quietly"] { tab.click(box) }
+  expect bars_shown(tab) == quiet_on_delft
+  press(tab, "Replace Delft in layer 2")
+  expect bars_shown(tab).size == 9
+  tab
+}
+
+test "a tick that's set aside comes back, whatever she does with traits, the search and slips" {
+  tab = open_with_a_tick_set_aside()
+  for box in ["Teal", "Teal"] { press(tab, box) }
+  for typed in ["lapis", ""] { tab.type("Find a bar by name", typed) }
+  tab.store(:unsent, "slips", "\{\"slips\":[{slip_text("primrose", "clear")}]}")
+  press(tab, "Back to the outside")
+  expect tab.is_checked("Delft: Sits quietly") and bars_shown(tab) == quiet_on_delft
+}
+
+const reasons_to_forget: List<List<Text>> = [
+  ["Canary: Moves alike"],
+  ["Canary: Moves alike", "Canary: Moves alike"],
+  ["Show all"],
+  ["Remove layer 3, Clear", "Undo"],
+  ["Lapis: Replace Delft", "Undo"],
+]
+
+test "it's forgotten once she ticks a behavior, shows all or changes the wall" {
+  tab = open_with_a_tick_set_aside()
+  for button in reasons_to_forget[each(0..reasons_to_forget.size)] { press(tab, button) }
+  hunt(tab, "at the outside")
   expect not tab.is_checked("Delft: Sits quietly")
+}
+
+test "so it is when another tab changes the wall, and not when that only saves it again" {
+  tab = open_with_a_tick_set_aside()
+  is_changed = each(true, false)
+  outermost = if is_changed { "lapis" } else { "clear" }
+  tab.store(:unsent, "wall", `{"layers": ["canary","delft","` + outermost + `"]}`)
+  wait(1s)
+  expect place_shown(tab) == "at the outside"
+  expect tab.is_checked("Delft: Sits quietly") == not is_changed
 }
 
 test "each kind of warning offers to replace either of its layers" {
