@@ -58,6 +58,7 @@ type Step =
 data Tick { against: Bar?, column: Column }
 
 // A new layer would be at `place`, and `replaces` says whether the one that's there now would go.
+// `ticks` are showing, and `ticks_had` were when she last ticked one or the wall last changed.
 data Model {
   layers: List<Bar> = [],
   place: Int = 0,
@@ -65,6 +66,7 @@ data Model {
   earlier: List<List<Bar>> = [],
   own: List<Slip> = [],
   ticks: List<Tick> = [],
+  ticks_had: List<Tick> = [],
   traits: List<Text> = [],
   search: Text = "",
 }
@@ -125,6 +127,11 @@ fn Model.lines(self) -> List<Bar?> {
   // One color has only the whole wall's line, and an empty wall has none.
   if lines.size <= 2 { _ = lines.pop() }
   lines
+}
+
+fn Model.box_for(self, tick: Tick) -> Text {
+  line = @lines().find(tick.against) else panic("a tick is on a line")
+  css(".line:nth-child({line + 2}) .tone-{tick.column.name} input")
 }
 
 fn columns_on(line: Bar?) -> List<Column> {
@@ -313,7 +320,13 @@ fn take_step(tab: BrowserTab, edit model: Model, step: Step) {
     // The places are numbered from the inside out, so an odd one is instead of a layer.
     :hunt(number) => if not layers.is_empty() {
       choice = number % (2 * layers.size + 1)
-      model = Model { ..model, place: choice / 2, replaces: choice % 2 == 1 }
+      model = Model {
+        ..model,
+        place: choice / 2,
+        replaces: choice % 2 == 1,
+        ticks: model.ticks_had,
+      }
+
       hunt(tab, model.place_name())
     }
     :remove(number) => if not layers.is_empty() {
@@ -333,11 +346,12 @@ fn take_step(tab: BrowserTab, edit model: Model, step: Step) {
       model.go_outside()
       tab.click("Undo")
     }
-    :tick(number, column) => if not layers.is_empty() {
+    :tick(number, column) => {
+      if model.lines().is_empty() { return }
       line = number % model.lines().size
       if not columns_on(model.lines()[line]).has(column) { return }
-      tab.click(css(".line:nth-child({line + 2}) .tone-{column.name} input"))
       tick = Tick { against: model.lines()[line], column }
+      tab.click(model.box_for(tick))
       model.ticks = if model.ticks.has(tick) {
         model.ticks.filter(it => it != tick)
       } else {
@@ -379,6 +393,7 @@ fn take_step(tab: BrowserTab, edit model: Model, step: Step) {
   }
 
   model.ticks.retain(it => lines.has(it.against))
+  if model.layers != layers or step is :tick(_, _) { model.ticks_had = model.ticks }
 }
 
 fn titles(bars: [Bar]) -> List<Text> { bars.map(bar => "{bar.title}") }
@@ -390,7 +405,7 @@ fn expect_agreement(steps: [Step]) {
     // A bar can only be pinned while its card is showing.
     if step is :pin(color) and not model.listed(model.ticks).has(color.bar) {
       tab.click("Show all")
-      model = Model { ..model, ticks: [], traits: [], search: "" }
+      model = Model { ..model, ticks: [], ticks_had: [], traits: [], search: "" }
     }
 
     take_step(tab, edit model, step)
@@ -405,6 +420,8 @@ fn expect_agreement(steps: [Step]) {
       against => columns_on(against)
         .map(column => "{model.listed(model.ticks_with(Tick { against, column })).size}")
     )
+    expect tab.count(css(".cell :checked")) == model.ticks.size
+    for tick in model.ticks { expect tab.is_checked(model.box_for(tick)) }
     expect traits_ticked(tab).sorted() == model.traits.sorted()
     expect tab.texts(css(".trait-facets .count"))
       == trait_boxes.flat_map(names => names.map(name => "{model.count_with_trait(name)}"))
@@ -482,6 +499,22 @@ test "the page agrees with it as she ticks several boxes under each trait" {
 
   start = wide.map(name => Step.toggle_trait(name)) + [Step.tick(1, :moves_alike)]
   expect_agreement(start + List.filled_by(20, _ => browsing_step(edit rng)))
+}
+
+fn wandering_step(edit rng: Rng) -> Step {
+  number = u8(rng.below(256))
+  match rng.below(10) {
+    0..=5 => :hunt(number)
+    6 | 7 => :tick(number, Column.all[rng.below(Column.all.size)])
+    else => browsing_step(edit rng)
+  }
+}
+
+test "the page agrees with it as she ticks, looks at other places and comes back" {
+  set_time_limit(120s)
+  var rng = random.new(each(12, 13, 14))
+  start: List<Step> = [:tick(0, :moves_alike), :tick(1, :quiet), :tick(2, :untried)]
+  expect_agreement(start + List.filled_by(20, _ => wandering_step(edit rng)))
 }
 
 test "the page agrees with it at every place, with clear that darkens on one color" {
