@@ -1,19 +1,21 @@
 // What she's looking for, and the bars that answer to it.
 import text_search
 import unicode
-import ./facets { Facet, Ticks, shelf }
+import ./asked { Asked }
+import ./facets { Facet, shelf }
 import ./piece
 import ./logbook
 
 pub var search = ""
-var chosen = Ticks()
-pub live ticks = @chosen.fitted_to(piece.staying)
+var chosen = Asked()
+live here = @chosen.at(piece.layers, piece.staying)
+pub live ticks = @here.showing()
 
-// A tick that went with its layer shouldn't surprise her by coming back.
-task forget_dropped_ticks {
-  restart on piece.staying
+// The next change to the wall goes by the ticks that are showing now.
+task follow_the_wall {
+  restart on piece.layers, piece.staying
 
-  @chosen = @ticks
+  @chosen = @here
 }
 
 // The list and the counts both start from `named`, so the counts allow for the search.
@@ -36,12 +38,12 @@ fn search_key(text: Str) -> Text {
 pub fn count_for(facet: Facet) -> Int { @ticks.count_for(@named, facet) }
 
 pub fn tick(facet: Facet, is_ticked: Bool) {
-  @chosen = if is_ticked { @ticks.choosing(facet) } else { @ticks.without(facet) }
+  @chosen = @here.ticking(facet, is_ticked)
 }
 
 pub fn search_for(text: Str) { @search = text }
 
 pub fn show_all() {
   @search = ""
-  @chosen = Ticks()
+  @chosen = Asked()
 }

@@ -14,7 +14,7 @@ pub fn name_of(place: Place, layers: [Bar]) -> Text {
   }
 }
 
-// The arrow keys in a plain select would choose each place on the way, and drop its color's ticks.
+// The arrow keys in a plain select would choose each place on the way.
 pub view PlacePicker() {
   live chosen = "Hunting {name_of(piece.place, piece.layers)}"
 
