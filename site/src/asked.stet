@@ -4,7 +4,7 @@ import ./facets { Facet, Ticks }
 
 // `ticks` includes those that are set aside. `layers` is the wall, and `staying` is what would stay
 // of it at the place.
-pub type Asked { ticks: Ticks, layers: List<Bar>, staying: List<Bar> }
+pub data Asked { ticks: Ticks, layers: List<Bar>, staying: List<Bar> }
 
 pub fn Asked.new() -> Asked { Asked { ticks: Ticks(), layers: [], staying: [] } }
 

@@ -37,9 +37,7 @@ fn search_key(text: Str) -> Text {
 
 pub fn count_for(facet: Facet) -> Int { @ticks.count_for(@named, facet) }
 
-pub fn tick(facet: Facet, is_ticked: Bool) {
-  @chosen = @here.ticking(facet, is_ticked)
-}
+pub fn tick(facet: Facet, is_ticked: Bool) { @chosen = @here.ticking(facet, is_ticked) }
 
 pub fn search_for(text: Str) { @search = text }
 

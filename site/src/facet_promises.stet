@@ -1,6 +1,7 @@
 // Which bars each facet picks, and what ticking it does. The spec functions say it from the slips
 // and the bars' traits alone, so that a mistake in the readings or the facets can't make a count
 // and its list wrong together.
+import ./asked { Asked }
 import ./bars { Bar }
 import ./clear_promises { is_cured_by_clear, needs_clear_by_its_slips }
 import ./facets { Behavior, Candidate, Facet, Subject, Ticks, shelf, subjects }
@@ -247,8 +248,8 @@ spec fn is_ticked_for_lone_color(ticks: Ticks, layers: [Bar], behavior: Behavior
   ticks.facets.has(:against(:layer(lone), behavior)) and every bar in layers { bar == lone }
 }
 
-// When the wall changes, a tick stays just if its box is still on the page. A lone color shares its
-// line with the whole wall, and where they disagree, the color's tick wins.
+// Fitted to the layers that would stay, a tick stays just if its box is still on the page. A lone
+// color shares its line with the whole wall, and where they disagree, the color's tick wins.
 pub proof fn no_tick_is_out_of_sight(layers: [Bar], ticks: Ticks, facet: Facet) {
   claim if facet is :against(subject, _) {
     subjects(layers).has(subject) == is_offered(facet, layers)
@@ -292,4 +293,106 @@ pub proof fn a_colors_tick_lasts_as_long_as_it_does(
 
   no_tick_is_out_of_sight(gap.staying(), ticks, :against(:layer(pinned), behavior))
   no_tick_is_out_of_sight(gap.staying(), ticks, :against(:whole_wall, behavior))
+}
+
+// The harm to avoid is a list that changes because she looked elsewhere. The places that she passes
+// through leave no trace, so coming back finds everything as it was.
+pub proof fn looking_elsewhere_changes_nothing(
+  earlier: Asked,
+  layers: [Bar],
+  here: [Bar],
+  passed: [Bar],
+  there: [Bar],
+) {
+  spec asked = earlier.at(layers, here)
+  claim asked.at(layers, passed).at(layers, there) == asked.at(layers, there)
+  claim asked.at(layers, here) == asked
+}
+
+// A trait can be ticked or unticked at any place, and costs no tick that's set aside.
+pub proof fn a_trait_forgets_nothing(
+  earlier: Asked,
+  layers: [Bar],
+  here: [Bar],
+  there: [Bar],
+  facet: Facet,
+  is_ticked: Bool,
+) {
+  require facet is not :against(_, _)
+
+  spec asked = earlier.at(layers, here)
+  claim asked.at(layers, there).ticking(facet, is_ticked).at(layers, here)
+    == asked.ticking(facet, is_ticked)
+}
+
+// After a change to the wall or to a behavior's tick, each place starts from the ticks that were
+// showing, and from none that were set aside.
+pub proof fn a_change_forgets_what_was_set_aside(
+  earlier: Asked,
+  layers: [Bar],
+  here: [Bar],
+  changed: [Bar],
+  next: [Bar],
+  there: [Bar],
+  facet: Facet,
+) {
+  spec asked = earlier.at(layers, here)
+  claim if changed != layers {
+    asked.at(changed, next).at(changed, there).showing()
+      == asked.showing().fitted_to(next).fitted_to(there)
+  }
+
+  claim if facet is :against(_, _) {
+    asked.ticking(facet, true).at(layers, there).showing()
+        == asked.showing().choosing(facet).fitted_to(there)
+      and asked.ticking(facet, false).at(layers, there).showing()
+        == asked.showing().without(facet).fitted_to(there)
+  }
+}
+
+// Whatever is set aside, ticking or unticking a box that's on the page changes no other that's
+// showing, except another answer to a behavior's question.
+pub proof fn a_tick_acts_on_what_shows(asked: Asked, facet: Facet, is_ticked: Bool, other: Facet) {
+  require is_offered(facet, asked.staying)
+
+  spec after = asked.ticking(facet, is_ticked)
+  spec is_replaced =
+    is_ticked and facet is :against(_, _) and question_of(other) == question_of(facet)
+  claim after.showing().facets.has(other)
+    == if other == facet {
+      is_ticked
+    } else {
+      asked.showing().facets.has(other) and not is_replaced
+    }
+
+  no_tick_is_out_of_sight(asked.staying, after.ticks, other)
+  if facet is :against(_, _) {
+    a_tick_changes_only_its_question(asked.showing(), facet, other)
+    prove every ticked in after.ticks.facets { is_offered(ticked, asked.staying) } by {
+      no_tick_is_out_of_sight(asked.staying, asked.ticks, ticked)
+      a_tick_changes_only_its_question(asked.showing(), facet, ticked)
+    }
+  } else {
+    no_tick_is_out_of_sight(asked.staying, asked.ticks, other)
+    prove every ticked: Facet {
+      after.ticks.facets.has(ticked)
+        == if ticked == facet { is_ticked } else { asked.ticks.facets.has(ticked) }
+    }
+  }
+}
+
+// So at any place, ticking a box leaves as many bars as its count said.
+pub proof fn a_count_holds_at_any_place(named: [Candidate], asked: Asked, facet: Facet) {
+  require is_offered(facet, asked.staying)
+
+  spec got = asked.ticking(facet, true).showing()
+  claim got.matching(named).size == asked.showing().count_for(named, facet)
+
+  spec promised = asked.showing().choosing(facet)
+  prove every other: Facet { got.facets.has(other) == promised.facets.has(other) } by {
+    a_tick_acts_on_what_shows(asked, facet, true, other)
+    a_tick_changes_only_its_question(asked.showing(), facet, other)
+  }
+
+  the_same_ticks_list_the_same_bars(named, got, promised)
 }
