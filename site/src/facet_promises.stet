@@ -180,7 +180,7 @@ pub proof fn the_order_of_ticks_makes_no_difference(
   prove every ticked: Facet { one_way.facets.has(ticked) == other_way.facets.has(ticked) } by {
     a_tick_changes_only_its_question(ticks, facet, ticked)  // One order starts here.
     a_tick_changes_only_its_question(ticks.choosing(facet), other, ticked)
-    a_tick_changes_only_its_question(ticks, other, ticked)
+    a_tick_changes_only_its_question(ticks, other, ticked)  // The other starts here.
     a_tick_changes_only_its_question(ticks.choosing(other), facet, ticked)  // The other ends here.
   }
 
@@ -370,7 +370,6 @@ pub proof fn a_tick_acts_on_what_shows(asked: Asked, facet: Facet, is_ticked: Bo
     a_tick_changes_only_its_question(asked.showing(), facet, other)
     prove every ticked in after.ticks.facets { is_offered(ticked, asked.staying) } by {
       no_tick_is_out_of_sight(asked.staying, asked.ticks, ticked)
-      a_tick_changes_only_its_question(asked.showing(), facet, ticked)
     }
   } else {
     no_tick_is_out_of_sight(asked.staying, asked.ticks, other)
@@ -391,7 +390,6 @@ pub proof fn a_count_holds_at_any_place(named: [Candidate], asked: Asked, facet:
   spec promised = asked.showing().choosing(facet)
   prove every other: Facet { got.facets.has(other) == promised.facets.has(other) } by {
     a_tick_acts_on_what_shows(asked, facet, true, other)
-    a_tick_changes_only_its_question(asked.showing(), facet, other)
   }
 
   the_same_ticks_list_the_same_bars(named, got, promised)
