@@ -21,7 +21,7 @@ const server = createServer((request, response) => {
   } catch {
     response.writeHead(404).end()
   }
-}).listen(0, "127.0.0.1")
+}).listen(0, "127.0.0.1").unref()
 await once(server, "listening")
 
 // Opens the page, takes the steps, and kills every process of the browser.
@@ -32,7 +32,11 @@ async function untilKilled(steps) {
       "--headless", "--no-sandbox", "--remote-debugging-pipe", "--window-size=1366,900",
       `--user-data-dir=${profile}`,
     ],
-    { detached: true, stdio: ["ignore", "ignore", "ignore", "pipe", "pipe"] },
+    {
+      detached: true,
+      stdio: ["ignore", "ignore", "ignore", "pipe", "pipe"],
+      timeout: (pauseSeconds + 120) * 1000,
+    },
   )
 
   const waiting = []
@@ -86,7 +90,8 @@ try {
   })
 
   await untilKilled(async evaluate => {
-    const isWhole = await within30Seconds(async () => await evaluate(layers) == "Canary, Primrose, Lapis")
+    const pinned = "Canary, Primrose, Lapis"
+    const isWhole = await within30Seconds(async () => await evaluate(layers) == pinned)
     console.log(`The wall after the crash: ${await evaluate(layers) || "empty"}`)
     process.exitCode = isWhole ? 0 : 1
   })

@@ -85,7 +85,6 @@ view Layers() {
 
   // The wall alone doesn't show which layer of a bar has moved.
   fn drop(move: sortable.Move<Int>) {
-    @earlier = @rows
     move.apply(edit @earlier, row => row.id)
     piece.move_layer(move.from.index, move.to.index)
   }
