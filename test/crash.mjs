@@ -9,7 +9,8 @@ import { tmpdir } from "node:os"
 import { extname, join } from "node:path"
 import { setTimeout as sleep } from "node:timers/promises"
 
-const pauseSeconds = Number(process.argv[2] ?? 1)
+// A browser that's still starting on a busy machine can take over a second to write anything.
+const pauseSeconds = Number(process.argv[2] ?? 10)
 const types = { ".html": "text/html", ".css": "text/css", ".js": "text/javascript" }
 const profile = mkdtempSync(join(tmpdir(), "crash-"))
 
