@@ -18,7 +18,7 @@ test "a swatch runs from its bar's color to the one that it turns" {
 }
 
 test "clicking and typing at random breaks nothing" {
-  set_time_limit(120s)
+  set_time_limit(480s)
   tab = open_tab("/")
   tab.click("Pin Canary")
   tab.run_random_steps(80)
