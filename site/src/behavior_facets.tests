@@ -1,5 +1,7 @@
 import test_tabs { BrowserTab, css }
-import ./helpers { bars_shown, count_beside, open_laptop_with_ten_layers, open_with, tags_on }
+import ./helpers {
+  bars_shown, click_each, count_beside, open_laptop_with_ten_layers, open_with, tags_on,
+}
 
 with test_tabs
 
@@ -124,9 +126,12 @@ test "two bars in the wall that cracked each name the other" {
 
 test "“Only needs clear” answers the same question as “Sits quietly”, on the whole wall's line" {
   tab = open_with(["Canary"])
-  for box in ["Blue", "Canary: Moves alike", "Canary: Sits quietly", "Canary: Only needs clear"] {
-    tab.click(box)
-  }
+  click_each(tab, [
+    "Blue",
+    "Canary: Moves alike",
+    "Canary: Sits quietly",
+    "Canary: Only needs clear",
+  ])
 
   expect bars_shown(tab) == ["Kingfisher", "Glacier"]
   expect tab.is_checked("Canary: Moves alike") and not tab.is_checked("Canary: Sits quietly")

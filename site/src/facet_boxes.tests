@@ -1,11 +1,10 @@
-import test_tabs { BrowserTab, css, open_tab, wait }
-import ./helpers { bars_shown, count_beside, hunt, layers_shown, on_card, open_with, traits_ticked }
+import test_tabs { open_tab, wait }
+import ./helpers {
+  bars_shown, click_each, count_beside, hunt, layers_shown, on_card, open_with, press_keys,
+  traits_ticked,
+}
 
 with test_tabs
-
-fn click_each(tab: BrowserTab, boxes: [Str]) {
-  for name in boxes { tab.click(name) }
-}
 
 test "blue and teal are listed side by side, and come off one at a time" {
   tab = open_tab("/")
@@ -80,7 +79,7 @@ test "a trait with all of its boxes ticked leaves every bar" {
 test "the keyboard ticks two hues, and unticks one" {
   tab = open_tab("/")
   tab.focus("Teal")
-  for key in ["space", "tab", "space"] { tab.press(key) }
+  press_keys(tab, ["space", "tab", "space"])
   expect traits_ticked(tab) == ["Teal", "Blue"] and bars_shown(tab).size == 14
   expect tab.is_focused("Blue")
   tab.press("space")

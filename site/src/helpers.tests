@@ -1,4 +1,6 @@
+import json
 import test_tabs { BrowserTab, css, open_tab, role, wait }
+import ./bars { Bar }
 
 pub fn bars_shown(tab: BrowserTab) -> List<Text> { tab.texts(css(".bar-card h3")) }
 
@@ -20,9 +22,9 @@ pub fn open_with(layers: [Str]) -> BrowserTab {
 pub fn open_laptop_with_ten_layers() -> BrowserTab {
   tab = open_tab("/")
   tab.resize(1366, 768)
-  inner = `"canary","delft","clear","kingfisher","saffron"`
-  tab.store(:unsent, "wall", `{"layers":[` + inner + `,"lapis","spruce","ember","jade","ivory"]}`)
-  wait(1s)
+  store_wall(tab, [
+    :canary, :delft, :clear, :kingfisher, :saffron, :lapis, :spruce, :ember, :jade, :ivory,
+  ])
   tab
 }
 
@@ -41,9 +43,22 @@ pub fn on_card(title: Str, selector: Str) -> Text {
 pub fn tags_on(tab: BrowserTab, title: Str) -> List<Text> { tab.texts(on_card(title, ".tags li")) }
 
 // The waits keep two clicks in one spot from being taken for a double one.
+pub fn click_each(tab: BrowserTab, targets: [Str]) {
+  for target in targets {
+    wait(1s)
+    tab.click(target)
+  }
+}
+
+pub fn press_keys(tab: BrowserTab, keys: [Str]) {
+  for key in keys { tab.press(key) }
+}
+
+// The grip that moves a layer. She counts layers from 1.
+pub fn handle(layer: Int) -> Text { css(".layers li:nth-child({layer}) button:not(.layer *)") }
+
 pub fn hunt(tab: BrowserTab, place: Str) {
-  wait(1s)
-  tab.click(css(".place-picker"))
+  click_each(tab, [css(".place-picker")])
   tab.click(role(:option, place))
   wait(1s)
 }
@@ -85,6 +100,22 @@ pub fn slip_text(
 ) -> Text {
   answers = SlipQuestion.all.map(question => "\"{question.name}\":{yes_to.has(question)}")
   "\{\"first\":\"{first}\",\"second\":\"{second}\",\"day\":\"{day}\",{answers.join(",")}}"
+}
+
+pub fn slips_text(entries: [Text]) -> Text { "\{\"slips\":[{entries.join(",")}]}" }
+
+pub fn wall_text(layers: [Bar]) -> Text { "\{\"layers\":{json.encode(layers)}}" }
+
+// Saves these in place of her slips, as another tab would.
+pub fn store_slips(tab: BrowserTab, entries: [Text]) {
+  tab.store(:unsent, "slips", slips_text(entries))
+  wait(1s)
+}
+
+// Saves a wall as another tab would. A tab that's frozen doesn't hear of it.
+pub fn store_wall(tab: BrowserTab, layers: [Bar], is_heard: Bool = true) {
+  tab.store(:unsent, "wall", wall_text(layers), is_heard: is_heard)
+  wait(1s)
 }
 
 // Every way to lose the byte at `at`: by a cut, a gap, or another in its place.

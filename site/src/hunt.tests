@@ -1,7 +1,8 @@
 import test_tabs { BrowserTab, css, open_blank_tab, role, wait }
 import ./helpers {
-  SlipQuestion, bars_shown, count_beside, file_slip, forewarnings, hunt, layers_shown, notices,
-  on_card, open_with, place_shown, slip_text, tags_on,
+  SlipQuestion, bars_shown, click_each, count_beside, file_slip, forewarnings, handle, hunt,
+  layers_shown, notices, on_card, open_with, place_shown, press_keys, slip_text, store_slips,
+  store_wall, tags_on, wall_text,
 }
 
 with test_tabs
@@ -141,9 +142,8 @@ test "the wall's own buttons work as ever, and send the place back to the outsid
 test "so do moving a layer and starting over" {
   tab = open_with(["Canary", "Kingfisher"])
   hunt(tab, "instead of layer 1, Canary")
-  tab.press_in(css(".layers li:first-child button:not(.layer *)"), "space")
-  tab.press("down")
-  tab.press("space")
+  tab.press_in(handle(1), "space")
+  press_keys(tab, ["down", "space"])
   expect place_shown(tab) == "at the outside"
   hunt(tab, "instead of layer 2, Canary")
   tab.click("Start over")
@@ -164,12 +164,7 @@ test "another tab's change sends the place back, and costs no tick of a color th
   tab = open_with(["Canary", "Lapis", "Delft"])
   hunt(tab, "instead of layer 3, Delft")
   tab.click("Lapis: Sits quietly")
-  tab.store(
-    :unsent,
-    "wall",
-    each(`{"layers":["canary","lapis"]}`, `{"layers":["canary","delft","lapis"]}`),
-  )
-  wait(1s)
+  store_wall(tab, if each(true, false) { [:canary, :lapis] } else { [:canary, :delft, :lapis] })
   expect place_shown(tab) == "at the outside" and tab.is_checked("Lapis: Sits quietly")
 }
 
@@ -177,8 +172,7 @@ test "the open list of places follows another tab's change" {
   tab = open_with(["Canary", "Lapis", "Delft"])
   hunt(tab, "instead of layer 3, Delft")
   tab.click(css(".place-picker"))
-  tab.store(:unsent, "wall", `{"layers":["spruce"]}`)
-  wait(1s)
+  store_wall(tab, [:spruce])
   expect tab.texts(role(:option))
     == ["under layer 1", "instead of layer 1, Spruce", "at the outside"]
 }
@@ -186,7 +180,7 @@ test "the open list of places follows another tab's change" {
 test "a replacement isn't made in a wall that she hasn't seen" {
   tab = open_with(["Canary", "Delft"])
   hunt(tab, "instead of layer 2, Delft")
-  tab.store(:unsent, "wall", `{"layers":["spruce"]}`, is_heard: false)
+  store_wall(tab, [:spruce], is_heard: false)
   pin(tab, "Lapis")
   expect layers_shown(tab) == ["Spruce"] and place_shown(tab) == "at the outside"
 }
@@ -242,7 +236,7 @@ test "from a warning, she replaces the blue that cracked, and can try another" {
 
 test "the line and tick of a color that would be replaced go, and come back with it" {
   tab = open_with(["Canary", "Delft", "Clear"])
-  for box in ["Blue", "Canary: Sits quietly", "Delft: Sits quietly"] { tab.click(box) }
+  click_each(tab, ["Blue", "Canary: Sits quietly", "Delft: Sits quietly"])
   expect bars_shown(tab) == ["Harbor Cobalt", "Kingfisher", "Forget-Me-Not", "Lapis"]
   tab.click("Replace Delft in layer 2")
   expect lines(tab) == ["The whole wall", "Canary touches", "Clear touches"]
@@ -252,25 +246,20 @@ test "the line and tick of a color that would be replaced go, and come back with
   expect tab.is_checked("Delft: Sits quietly")
 }
 
-fn press(tab: BrowserTab, button: Str) {
-  wait(1s)
-  tab.click(button)
-}
-
 test "a lone color's tick goes back to its own line, unless the wall has changed" {
   tab = open_with(["Canary", "Delft"])
   tab.click("Canary: Sits quietly")
   expect bars_shown(tab).size == 40
-  press(tab, "Replace Delft in layer 2")
+  click_each(tab, ["Replace Delft in layer 2"])
   expect lines(tab) == ["Canary"] and tab.is_checked("Canary: Sits quietly")
   expect bars_shown(tab).size == 30
-  press(tab, "Back to the outside")
+  click_each(tab, ["Back to the outside"])
   expect tab.is_checked("Canary: Sits quietly") and tab.count(css(".cell :checked")) == 1
   expect bars_shown(tab).size == 40
 
-  press(tab, "Replace Delft in layer 2")
+  click_each(tab, ["Replace Delft in layer 2"])
   pin(tab, "Lapis")
-  press(tab, "Back to the outside")
+  click_each(tab, ["Back to the outside"])
   expect tab.is_checked("The whole wall: Sits quietly") and tab.count(css(".cell :checked")) == 1
   expect bars_shown(tab).size == 16
 }
@@ -281,23 +270,23 @@ const quiet_on_delft: List<Text> = [
 
 fn open_with_a_tick_set_aside() -> BrowserTab {
   tab = open_with(["Canary", "Delft", "Clear"])
-  for box in ["Blue", "Delft: Sits quietly"] { tab.click(box) }
+  click_each(tab, ["Blue", "Delft: Sits quietly"])
   expect bars_shown(tab) == quiet_on_delft
-  press(tab, "Replace Delft in layer 2")
+  click_each(tab, ["Replace Delft in layer 2"])
   expect bars_shown(tab).size == 9
   tab
 }
 
 test "a tick that's set aside comes back, whatever she does with traits, the search and slips" {
   tab = open_with_a_tick_set_aside()
-  for box in ["Teal", "Teal"] { press(tab, box) }
+  click_each(tab, ["Teal", "Teal"])
   for typed in ["lapis", ""] { tab.type("Find a bar by name", typed) }
-  tab.store(:unsent, "slips", "\{\"slips\":[{slip_text("primrose", "clear")}]}")
-  press(tab, "Back to the outside")
+  store_slips(tab, [slip_text("primrose", "clear")])
+  click_each(tab, ["Back to the outside"])
   expect tab.is_checked("Delft: Sits quietly") and bars_shown(tab) == quiet_on_delft
 }
 
-const reasons_to_forget: List<List<Text>> = [
+const reasons_to_forget: List<List<Str>> = [
   ["Canary: Moves alike"],
   ["Canary: Moves alike", "Canary: Moves alike"],
   ["Show all"],
@@ -307,7 +296,7 @@ const reasons_to_forget: List<List<Text>> = [
 
 test "it's forgotten once she ticks a behavior, shows all or changes the wall" {
   tab = open_with_a_tick_set_aside()
-  for button in reasons_to_forget[each(0..reasons_to_forget.size)] { press(tab, button) }
+  click_each(tab, reasons_to_forget[each(0..reasons_to_forget.size)])
   hunt(tab, "at the outside")
   expect not tab.is_checked("Delft: Sits quietly")
 }
@@ -315,8 +304,10 @@ test "it's forgotten once she ticks a behavior, shows all or changes the wall" {
 test "so it is when another tab changes the wall, and not when that only saves it again" {
   tab = open_with_a_tick_set_aside()
   is_changed = each(true, false)
-  outermost = if is_changed { "lapis" } else { "clear" }
-  tab.store(:unsent, "wall", `{"layers": ["canary","delft","` + outermost + `"]}`)
+  text = wall_text([:canary, :delft, if is_changed { :lapis } else { :clear }])
+
+  // The space makes it new text, even if it's the same wall.
+  tab.store(:unsent, "wall", text + " ")
   wait(1s)
   expect place_shown(tab) == "at the outside"
   expect tab.is_checked("Delft: Sits quietly") == not is_changed
@@ -352,8 +343,8 @@ test "on a phone she taps a place, and choosing one from a warning uncovers the 
   tab = open_blank_tab()
   tab.add_touch_screen()
   tab.resize(360, 740)
-  tab.store(:local, "wall", `{"layers":["canary","delft"]}`)
   tab.visit("/")
+  store_wall(tab, [:canary, :delft])
   for target in [css(".wall-button"), css(".place-picker"), role(:option, "under layer 1")] {
     tab.tap(target)
     wait(1s)

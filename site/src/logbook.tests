@@ -1,5 +1,7 @@
-import test_tabs { BrowserTab, css, in_row, wait }
-import ./helpers { clean_remarks, file_slip, notices, open_with, slip_text }
+import test_tabs { BrowserTab, css, in_row }
+import ./helpers {
+  clean_remarks, file_slip, notices, open_with, slip_text, slips_text, store_slips,
+}
 
 with test_tabs
 
@@ -7,8 +9,6 @@ with test_tabs
 const crack = slip_text("canary", "cobalt", yes_to: [:cracked])
 const unknown_bar = slip_text("canary", "unobtainium")
 const crack_warning = "Canary and Harbor Cobalt cracked in testing."
-
-fn listing(entries: [Str]) -> Text { "\{\"slips\":[{entries.join(",")}]}" }
 
 fn open_with_saved(text: Str) -> BrowserTab {
   tab = open_with(["Canary", "Harbor Cobalt"])
@@ -18,11 +18,11 @@ fn open_with_saved(text: Str) -> BrowserTab {
 }
 
 test "a saved slip that can't be read doesn't take her other slips with it" {
-  expect notices(open_with_saved(listing([crack, unknown_bar]))) == [crack_warning]
+  expect notices(open_with_saved(slips_text([crack, unknown_bar]))) == [crack_warning]
 }
 
 test "filing a slip keeps both those that can be read and those that can't" {
-  tab = open_with_saved(listing([unknown_bar, crack]))
+  tab = open_with_saved(slips_text([unknown_bar, crack]))
   tab.click("Pin Primrose")
   tab.click("Record a test of layers 1 and 3")
   file_slip(tab)
@@ -35,7 +35,7 @@ test "filing a slip keeps both those that can be read and those that can't" {
 fn alerts(tab: BrowserTab) -> List<Text> { tab.texts(css("[role=alert] strong")) }
 
 test "an alert counts what can't be read, and shows its text" {
-  tab = open_with_saved(listing([unknown_bar, crack, "7"]))
+  tab = open_with_saved(slips_text([unknown_bar, crack, "7"]))
   expect alerts(tab) == ["2 saved entries among your slips can’t be read."]
   tab.click("Show what was saved")
   expect tab.texts(css(".unreadable code")) == [unknown_bar, "7"]
@@ -44,7 +44,7 @@ test "an alert counts what can't be read, and shows its text" {
 }
 
 test "no wall is said to sit quietly until she has thrown away what can't be read" {
-  tab = open_with_saved(listing([crack.replace("2026-06-05", "last June")]))
+  tab = open_with_saved(slips_text([crack.replace("2026-06-05", "last June")]))
   expect notices(tab) == ["No warning from the slips that can be read."]
   tab.click("Show what was saved")
   tab.click("Throw away unreadable entry 1")
@@ -55,7 +55,7 @@ test "no wall is said to sit quietly until she has thrown away what can't be rea
 }
 
 test "saved text that was cut short raises the alert, which outlasts the next save" {
-  cut_short = listing([crack]).first_bytes(60)
+  cut_short = slips_text([crack]).first_bytes(60)
   tab = open_with_saved(cut_short)
   tab.click("Pin Primrose")
   tab.click("Record a test of layers 1 and 3")
@@ -69,15 +69,14 @@ test "saved text that was cut short raises the alert, which outlasts the next sa
 test "on a phone the alert shows with the wall's drawer shut, as soon as another tab saves" {
   tab = open_with([])
   tab.resize(360, 740)
-  tab.store(:unsent, "slips", listing([crack, unknown_bar]))
-  wait(1s)
+  store_slips(tab, [crack, unknown_bar])
   tab.click("Show what was saved")
   expect alerts(tab).size == 1 and not tab.overflows_horizontally(css("html"))
 }
 
 test "throwing away one of two slips that are alike leaves the other, and what can't be read" {
   set_time_limit(120s)
-  tab = open_with_saved(listing([unknown_bar, crack, crack]))
+  tab = open_with_saved(slips_text([unknown_bar, crack, crack]))
   tab.click("Open Canary")
   tab.click(css("tr:has(.discard) + tr .discard"))
   tab.visit("/?bar=canary")
@@ -87,7 +86,7 @@ test "throwing away one of two slips that are alike leaves the other, and what c
 }
 
 test "a double click throws away one unreadable entry, and not the one that takes its place" {
-  tab = open_with_saved(listing(["7", "8"]))
+  tab = open_with_saved(slips_text(["7", "8"]))
   tab.click("Show what was saved")
   tab.double_click("Throw away unreadable entry 1")
   expect tab.texts(css(".unreadable code")) == ["8"]
@@ -95,7 +94,7 @@ test "a double click throws away one unreadable entry, and not the one that take
 
 test "a double click throws away one slip, and not the one that takes its place" {
   sound = slip_text("canary", "cobalt", day: "2026-06-06")
-  tab = open_with_saved(listing([sound, crack]))
+  tab = open_with_saved(slips_text([sound, crack]))
   tab.click("Open Canary")
   tab.double_click(in_row("Jun 6, 2026", css(".discard")))
   expect tab.count(css(".discard")) == 1
@@ -105,8 +104,8 @@ test "a double click throws away one slip, and not the one that takes its place"
 
 test "slips that an earlier version set aside count again, and can be thrown away" {
   set_time_limit(120s)
-  tab = open_with_saved(listing([slip_text("lapis", "primrose", day: "2026-07-01")]))
-  tab.store(:unsent, "slips.unread", listing([crack, unknown_bar]))
+  tab = open_with_saved(slips_text([slip_text("lapis", "primrose", day: "2026-07-01")]))
+  tab.store(:unsent, "slips.unread", slips_text([crack, unknown_bar]))
   tab.reload()
   expect notices(tab) == [crack_warning] and alerts(tab).size == 1
   tab.click("Show what was saved")
@@ -120,19 +119,19 @@ test "slips that an earlier version set aside count again, and can be thrown awa
 }
 
 test "a crack that's saved under a damaged name raises the alert" {
-  tab = open_with_saved(listing([crack]).replace(each("cracked", "slips"), "xxxxx"))
+  tab = open_with_saved(slips_text([crack]).replace(each("cracked", "slips"), "xxxxx"))
   expect notices(tab) != ["This wall sits quietly."] and alerts(tab).size == 1
 }
 
 test "a crack still counts when the saved text is cut short after it" {
   as_filed = crack.replace("true", `true,"note":""`)
-  tab = open_with_saved(listing([as_filed, as_filed]).first_bytes(160))
+  tab = open_with_saved(slips_text([as_filed, as_filed]).first_bytes(160))
   expect notices(tab) == [crack_warning] and alerts(tab).size == 1
 }
 
 test "a form doesn't say that a bar sits quietly while its crack can't be read" {
   set_time_limit(120s)
-  tab = open_with_saved(listing([crack.replace("2026-06-05", "last June")]))
+  tab = open_with_saved(slips_text([crack.replace("2026-06-05", "last June")]))
   tab.click("Remove layer 2, Harbor Cobalt")
   tab.click("Open Harbor Cobalt")
   expect tab.texts(css("dialog .tags li")) == ["Quiet by readable slips", "Alike by readable slips"]
@@ -151,11 +150,9 @@ test "anywhere on the page, there's plain praise just while every slip can be re
   tab.resize(each(1280, 360), 800)
   for address in ["/", "/?bar=cobalt", "/?bar=canary"] {
     tab.visit(address)
-    tab.store(:unsent, "slips", listing([unknown_bar]))
-    wait(1s)
+    store_slips(tab, [unknown_bar])
     expect plain_praise(tab) == []
-    tab.store(:unsent, "slips", listing([]))
-    wait(1s)
+    store_slips(tab, [])
     expect plain_praise(tab) == praise[..3]
   }
 }
@@ -163,8 +160,7 @@ test "anywhere on the page, there's plain praise just while every slip can be re
 test "the same goes for a wall that keeps two colors apart" {
   tab = open_with(["Canary", "Clear", "Kingfisher"])
   expect plain_praise(tab) == praise
-  tab.store(:unsent, "slips", listing([unknown_bar]))
-  wait(1s)
+  store_slips(tab, [unknown_bar])
   expect plain_praise(tab) == []
 }
 
@@ -182,7 +178,7 @@ const clean_test = `{"first":"canary","second":"lapis","day":"2026-06-05",`
 
 fn open_kept_apart(entry: Str) -> BrowserTab {
   tab = open_with(["Canary", "Clear", "Kingfisher"])
-  tab.store(:unsent, "slips", listing([entry]))
+  store_slips(tab, [entry])
   tab.reload()
   tab
 }

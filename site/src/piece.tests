@@ -1,12 +1,12 @@
 import test_tabs { BrowserTab, open_blank_tab, open_tab, wait }
-import ./helpers { hunt, layers_shown, place_shown }
+import ./helpers { hunt, layers_shown, place_shown, store_wall, wall_text }
 
 with test_tabs
 
 // The page used to save the wall in :local.
 fn open_with_old_wall() -> BrowserTab {
   tab = open_blank_tab()
-  tab.store(:local, "wall", `{"layers":["canary","lapis"]}`)
+  tab.store(:local, "wall", wall_text([:canary, :lapis]))
   tab.visit("/")
   tab
 }
@@ -34,19 +34,18 @@ test "opening it saves nothing over a wall that's about to come back from a cras
   tab = open_with_old_wall()
   wait(1s)
   expect tab.stored(:unsent, "wall") is none
-  tab.store(:unsent, "wall", `{"layers":["spruce"]}`)
-  wait(1s)
+  store_wall(tab, [:spruce])
   expect layers_shown(tab) == ["Spruce"]
 }
 
 test "a tab that still runs the old page is followed, until the new one has saved" {
   tab = open_with_old_wall()
   hunt(tab, "instead of layer 2, Lapis")
-  tab.store(:local, "wall", `{"layers":["spruce"]}`)
+  tab.store(:local, "wall", wall_text([:spruce]))
   wait(1s)
   expect layers_shown(tab) == ["Spruce"] and place_shown(tab) == "at the outside"
   tab.click("Pin Delft")
-  tab.store(:local, "wall", `{"layers":[]}`)
+  tab.store(:local, "wall", wall_text([]))
   wait(1s)
   expect layers_shown(tab) == ["Spruce", "Delft"] and tab.is_enabled("Undo")
 }

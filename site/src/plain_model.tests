@@ -8,7 +8,7 @@ import time
 import ./bars { Bar, Hue, Opacity, Reheating, Stiffness }
 import ./helpers {
   bars_shown, clean_remarks, forewarnings, hunt, layers_shown, notices, on_card, open_with,
-  place_shown, traits_ticked,
+  place_shown, store_slips, traits_ticked,
 }
 import ./shoebox { studio_slips }
 import ./slips { Slip }
@@ -381,7 +381,7 @@ fn take_step(tab: BrowserTab, edit model: Model, step: Step) {
         cracked,
       })
 
-      tab.store(:unsent, "slips", "\{\"slips\":{json.encode(model.own)}}")
+      store_slips(tab, model.own.map(slip => json.encode(slip)))
     }
   }
 

@@ -1,6 +1,6 @@
 import time
 import ./bars { Bar }
-import ./helpers { damaged_at, slip_text }
+import ./helpers { damaged_at, slip_text, slips_text }
 
 const crack_text = slip_text("canary", "cobalt", yes_to: [:cracked])
 
@@ -25,7 +25,7 @@ test "an entry that isn't a slip is kept, and so are the slips on both sides of 
     `[7]`,
   )
 
-  saved = SavedSlips.from_text("\{\"slips\":[{crack_text},{damaged},{crack_text}]}")
+  saved = SavedSlips.from_text(slips_text([crack_text, damaged, crack_text]))
   expect saved == SavedSlips { slips: [crack, crack], unreadable: [damaged] }
   expect SavedSlips.from_text(json.encode(saved)) == saved
 }
@@ -97,7 +97,7 @@ test "wherever it's saved, a slip counts just if it has all three answers" (memb
     pair + "," + json.encode(members)[1..]
   }
 
-  whole = `{"slips":[` + entry + "]}"
+  whole = slips_text([entry])
   cut_short = `{"slips":[` + entry
   saved =
     SavedSlips.from_text(each(whole, cut_short, json.encode(SavedSlips { unreadable: [entry] })))

@@ -1,10 +1,10 @@
 import test_tabs { BrowserTab, TabStorageArea, css, open_tab }
-import ./helpers { file_slip, layers_shown, notices, open_with }
+import ./helpers { click_each, file_slip, layers_shown, notices, open_with }
 
 with test_tabs
 
 // The clicks that make each kind of change to what's saved.
-const changes: List<List<Text>> = [
+const changes: List<List<Str>> = [
   ["Pin Lapis"],
   ["Start over"],
   [
@@ -39,7 +39,7 @@ test "a change that couldn't be saved is either saved later, or lost only once s
   stays_full = each(true, false)
   tab = open_with_damage()
   tab.set_storage_full(true)
-  for target in clicks { tab.click(target) }
+  click_each(tab, clicks)
   made = her_work(tab)
 
   tab.set_storage_full(stays_full)
@@ -52,7 +52,7 @@ test "a change that couldn't be saved is either saved later, or lost only once s
 test "no change is kept only where a crash can take it" {
   clicks = changes[each(0..changes.size)]
   tab = open_with_damage()
-  for target in clicks { tab.click(target) }
+  click_each(tab, clicks)
   made = her_work(tab)
 
   // A crash can put every area but :unsent back as it was.

@@ -1,8 +1,7 @@
-import json
 import test_tabs { BrowserTab, TabStorageArea, css, open_tab, wait }
 import ./helpers {
-  clean_remarks, file_slip, forewarnings, layers_shown, notices, open_laptop_with_ten_layers,
-  open_with, slip_text,
+  clean_remarks, file_slip, forewarnings, handle, layers_shown, notices,
+  open_laptop_with_ten_layers, open_with, press_keys, slip_text, store_slips, store_wall,
 }
 
 with test_tabs
@@ -33,42 +32,28 @@ test "an untested pair isn't called quiet, though each bar is quiet on the clear
 
 test "moving a layer changes what touches" {
   tab = open_with(["Canary", "Kingfisher", "Clear"])
-  tab.press_in(css(".layers li:last-child button:not(.layer *)"), "space")
-  tab.press("up")
-  tab.press("space")
+  tab.press_in(handle(3), "space")
+  press_keys(tab, ["up", "space"])
   expect layers_shown(tab) == ["Canary", "Clear", "Kingfisher"]
   expect notices(tab) == ["This wall sits quietly."]
 }
 
 test "a layer that's moved past two others leaves them in order" {
   tab = open_with(["Canary", "Clear", "Kingfisher"])
-  tab.press_in(css(".layers li:first-child button:not(.layer *)"), "space")
-  tab.press("down")
-  tab.press("down")
-  tab.press("space")
+  tab.press_in(handle(1), "space")
+  press_keys(tab, ["down", "down", "space"])
   expect layers_shown(tab) == ["Clear", "Kingfisher", "Canary"]
   expect notices(tab) == ["Kingfisher and Canary darken where they touch."]
-}
-
-fn handle(layer: Int) -> Text { css(".layers li:nth-child({layer}) button:not(.layer *)") }
-
-fn press_all(tab: BrowserTab, keys: [Str]) {
-  for key in keys { tab.press(key) }
 }
 
 test "the keys move the same layer of clear twice" {
   tab = open_with(["Canary", "Clear", "Kingfisher", "Clear"])
   tab.focus(handle(4))
-  press_all(tab, ["space", "up", "up", "up", "space"])
+  press_keys(tab, ["space", "up", "up", "up", "space"])
   expect tab.is_focused(handle(1))
-  press_all(tab, ["space", "down", "space"])
+  press_keys(tab, ["space", "down", "space"])
   expect layers_shown(tab) == ["Canary", "Clear", "Clear", "Kingfisher"]
   expect notices(tab) == ["This wall sits quietly."] and tab.is_focused(handle(2))
-}
-
-fn store_wall(tab: BrowserTab, layers: [Bar]) {
-  tab.store(:unsent, "wall", "\{\"layers\":{json.encode(layers)}}")
-  wait(1s)
 }
 
 // She has lifted the layer at `from`, and its gap is still there.
@@ -150,7 +135,7 @@ test "the wall outlasts a reload, and Undo can't erase another tab's work" {
 
 test "a pin in a tab that was frozen doesn't erase the layers that another has added" {
   tab = open_with(["Canary"])
-  tab.store(:unsent, "wall", `{"layers":["canary","lapis","delft"]}`, is_heard: false)
+  store_wall(tab, [:canary, :lapis, :delft], is_heard: false)
   tab.click("Pin Clear")
   expect layers_shown(tab) == ["Canary", "Lapis", "Delft"]
   expect tab.is_visible("Another tab had changed the wall, so that wasn’t done.")
@@ -158,7 +143,7 @@ test "a pin in a tab that was frozen doesn't erase the layers that another has a
 
 test "no change is made to a wall that she hasn't seen, and the next one works" {
   tab = open_with(["Canary", "Kingfisher"])
-  tab.store(:unsent, "wall", `{"layers":["lapis"]}`, is_heard: false)
+  store_wall(tab, [:lapis], is_heard: false)
   tab.click(
     each(
       "Pin Delft",
@@ -321,7 +306,7 @@ test "clear that lifts a darkening leaves the wall's other warnings, and can bri
 test "more clear isn't offered for a color that darkens with clear" {
   tab = open_with(["Clear", "Lapis", "Clear"])
   stain = slip_text("lapis", "clear", yes_to: [:darkened])
-  tab.store(:unsent, "slips", "\{\"slips\":[{stain}]}")
+  store_slips(tab, [stain])
   tab.reload()
   expect notices(tab)
     == ["Clear and Lapis darken where they touch.", "Lapis and Clear darken where they touch."]
@@ -362,8 +347,7 @@ test "by her own slips, clear is said to darken just the colors that it would to
   tab = open_with(["Lapis", "Canary", "Kingfisher"])
   stains =
     ["lapis", "canary", "kingfisher"].map(name => slip_text("clear", name, yes_to: [:darkened]))
-  tab.store(:unsent, "slips", "\{\"slips\":[{stains.join(",")}]}")
-  wait(1s)
+  store_slips(tab, stains)
   expect forewarnings(tab, add_clear) == ["Clear darkens on Kingfisher"]
   expect forewarnings(tab, "Put clear between layers 2 and 3")
     == ["Clear darkens on Canary, Kingfisher"]
