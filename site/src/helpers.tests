@@ -40,6 +40,28 @@ pub fn on_card(title: Str, selector: Str) -> Text {
   css(".bar-card:has([aria-label=\"Open {title}\"]) {selector}")
 }
 
+pub fn wall_count(tab: BrowserTab, behavior: Str) -> Int {
+  count_beside(tab, "The whole wall: {behavior}")
+}
+
+pub fn pin_card(tab: BrowserTab, title: Str) { tab.click(on_card(title, ".pin")) }
+
+// The name of each line of facets, and "touches" if it says so.
+pub fn lines_shown(tab: BrowserTab) -> List<Text> {
+  tab.texts(css(".line .name"))
+    .map(it => it.replace(" touches", "touches").replace("touches", " touches"))
+}
+
+// The bars that ticking one of the whole wall's boxes leaves, which have to be as many as it said.
+pub fn bars_under(tab: BrowserTab, behavior: Str) -> List<Text> {
+  promised = wall_count(tab, behavior)
+  tab.click("The whole wall: {behavior}")
+  listed = bars_shown(tab)
+  tab.click("The whole wall: {behavior}")
+  expect listed.size == promised
+  listed
+}
+
 pub fn tags_on(tab: BrowserTab, title: Str) -> List<Text> { tab.texts(on_card(title, ".tags li")) }
 
 // The waits keep two clicks in one spot from being taken for a double one.

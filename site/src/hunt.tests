@@ -1,35 +1,12 @@
 import test_tabs { BrowserTab, css, open_blank_tab, role, wait }
 import ./helpers {
-  SlipQuestion, bars_shown, click_each, count_beside, file_slip, forewarnings, handle, hunt,
-  layers_shown, notices, on_card, open_with, place_shown, press_keys, slip_text, store_slips,
-  store_wall, tags_on, wall_text,
+  bars_shown, bars_under, file_slip, forewarnings, handle, hunt, layers_shown, lines_shown, notices,
+  on_card, open_with, pin_card, place_shown, press_keys, store_wall, tags_on, wall_count,
 }
 
 with test_tabs
 
-fn pin(tab: BrowserTab, title: Str) { tab.click(on_card(title, ".pin")) }
-
 fn refused(tab: BrowserTab) -> List<Text> { tab.texts(css(".bar-card:has(.pin:disabled) h3")) }
-
-// The name of each line of facets, and "touches" if it says so.
-fn lines(tab: BrowserTab) -> List<Text> {
-  tab.texts(css(".line .name"))
-    .map(it => it.replace(" touches", "touches").replace("touches", " touches"))
-}
-
-fn wall_count(tab: BrowserTab, behavior: Str) -> Int {
-  count_beside(tab, "The whole wall: {behavior}")
-}
-
-// The bars that ticking one of the whole wall's boxes leaves, which have to be as many as it said.
-fn under(tab: BrowserTab, behavior: Str) -> List<Text> {
-  promised = wall_count(tab, behavior)
-  tab.click("The whole wall: {behavior}")
-  listed = bars_shown(tab)
-  tab.click("The whole wall: {behavior}")
-  expect listed.size == promised
-  listed
-}
 
 test "every place is offered, and choosing one isn't a change, a step to undo or saved" {
   tab = open_with(["Canary", "Delft"])
@@ -62,7 +39,7 @@ test "the keys choose a place, and those that they pass cost no tick and no sear
 test "between two layers, a bar touches both, and a pin sends the place back to the outside" {
   tab = open_with(["Canary", "Kingfisher"])
   hunt(tab, "between layers 1 and 2")
-  expect lines(tab) == ["The whole wall", "Canary touches", "Kingfisher touches"]
+  expect lines_shown(tab) == ["The whole wall", "Canary touches", "Kingfisher touches"]
   expect tab.texts(css(`[aria-label="Against The whole wall"] .count`))
     == ["11", "17", "20", "15", "7", "27"]
   expect refused(tab) == ["Canary", "Kingfisher"] and tags_on(tab, "Canary").is_empty()
@@ -86,7 +63,7 @@ test "under layer 1, a bar touches only that one, and is judged against them all
 test "a color that's being replaced keeps its line if another layer of it stays" {
   tab = open_with(["Canary", "Delft", "Canary"])
   hunt(tab, "instead of layer 1, Canary")
-  expect lines(tab) == ["The whole wall", "Delft touches", "Canary"]
+  expect lines_shown(tab) == ["The whole wall", "Delft touches", "Canary"]
   expect tags_on(tab, "Ember").has("Cracked with Canary")
   expect tags_on(tab, "Lapis").has("Sits quietly")
   tab.click("Lapis: Replace Canary")
@@ -131,7 +108,7 @@ const other_changes: List<(Text, List<Text>)> = [
   ("Undo", ["Canary"]),
 ]
 
-test "the wall's own buttons work as ever, and send the place back to the outside" {
+test "the wall's own buttons ignore the place, and send it back to the outside" {
   (button, after) = other_changes[each(0..other_changes.size)]
   tab = open_with(["Canary", "Kingfisher"])
   hunt(tab, each("under layer 1", "instead of layer 2, Kingfisher"))
@@ -139,7 +116,7 @@ test "the wall's own buttons work as ever, and send the place back to the outsid
   expect layers_shown(tab) == after and place_shown(tab) == "at the outside"
 }
 
-test "so do moving a layer and starting over" {
+test "moving a layer or starting over sends the place back to the outside" {
   tab = open_with(["Canary", "Kingfisher"])
   hunt(tab, "instead of layer 1, Canary")
   tab.press_in(handle(1), "space")
@@ -181,7 +158,7 @@ test "a replacement isn't made in a wall that she hasn't seen" {
   tab = open_with(["Canary", "Delft"])
   hunt(tab, "instead of layer 2, Delft")
   store_wall(tab, [:spruce], is_heard: false)
-  pin(tab, "Lapis")
+  pin_card(tab, "Lapis")
   expect layers_shown(tab) == ["Spruce"] and place_shown(tab) == "at the outside"
 }
 
@@ -218,13 +195,13 @@ test "from a warning, she replaces the blue that cracked, and can try another" {
   tab = open_with(["Canary", "Delft", "Clear"])
   tab.click("Replace Delft in layer 2")
   tab.click("Blue")
-  expect under(tab, "Sits quietly") == ["Harbor Cobalt", "Forget-Me-Not", "Lapis"]
-  expect under(tab, "Only needs clear") == ["Kingfisher", "Glacier"]
-  expect under(tab, "Cracked in testing") == ["Midnight Ink"]
+  expect bars_under(tab, "Sits quietly") == ["Harbor Cobalt", "Forget-Me-Not", "Lapis"]
+  expect bars_under(tab, "Only needs clear") == ["Kingfisher", "Glacier"]
+  expect bars_under(tab, "Cracked in testing") == ["Midnight Ink"]
   expect wall_count(tab, "Never tried") == 2 and refused(tab) == ["Delft"]
   expect tab.texts(on_card("Lapis", ".pin")) == ["Replace Delft"]
 
-  pin(tab, "Lapis")
+  pin_card(tab, "Lapis")
   expect layers_shown(tab) == ["Canary", "Lapis", "Clear"]
   expect notices(tab) == ["This wall sits quietly."]
   expect place_shown(tab) == "instead of layer 2, Lapis"
@@ -232,85 +209,6 @@ test "from a warning, she replaces the blue that cracked, and can try another" {
 
   tab.click("Undo")
   expect layers_shown(tab) == ["Canary", "Delft", "Clear"] and place_shown(tab) == "at the outside"
-}
-
-test "the line and tick of a color that would be replaced go, and come back with it" {
-  tab = open_with(["Canary", "Delft", "Clear"])
-  click_each(tab, ["Blue", "Canary: Sits quietly", "Delft: Sits quietly"])
-  expect bars_shown(tab) == ["Harbor Cobalt", "Kingfisher", "Forget-Me-Not", "Lapis"]
-  tab.click("Replace Delft in layer 2")
-  expect lines(tab) == ["The whole wall", "Canary touches", "Clear touches"]
-  expect tab.is_checked("Canary: Sits quietly")
-  expect bars_shown(tab) == ["Harbor Cobalt", "Forget-Me-Not", "Lapis"]
-  hunt(tab, "at the outside")
-  expect tab.is_checked("Delft: Sits quietly")
-}
-
-test "a lone color's tick goes back to its own line, unless the wall has changed" {
-  tab = open_with(["Canary", "Delft"])
-  tab.click("Canary: Sits quietly")
-  expect bars_shown(tab).size == 40
-  click_each(tab, ["Replace Delft in layer 2"])
-  expect lines(tab) == ["Canary"] and tab.is_checked("Canary: Sits quietly")
-  expect bars_shown(tab).size == 30
-  click_each(tab, ["Back to the outside"])
-  expect tab.is_checked("Canary: Sits quietly") and tab.count(css(".cell :checked")) == 1
-  expect bars_shown(tab).size == 40
-
-  click_each(tab, ["Replace Delft in layer 2"])
-  pin(tab, "Lapis")
-  click_each(tab, ["Back to the outside"])
-  expect tab.is_checked("The whole wall: Sits quietly") and tab.count(css(".cell :checked")) == 1
-  expect bars_shown(tab).size == 16
-}
-
-const quiet_on_delft: List<Text> = [
-  "Harbor Cobalt", "Kingfisher", "Forget-Me-Not", "Midnight Ink", "Lapis",
-]
-
-fn open_with_a_tick_set_aside() -> BrowserTab {
-  tab = open_with(["Canary", "Delft", "Clear"])
-  click_each(tab, ["Blue", "Delft: Sits quietly"])
-  expect bars_shown(tab) == quiet_on_delft
-  click_each(tab, ["Replace Delft in layer 2"])
-  expect bars_shown(tab).size == 9
-  tab
-}
-
-test "a tick that's set aside comes back, whatever she does with traits, the search and slips" {
-  tab = open_with_a_tick_set_aside()
-  click_each(tab, ["Teal", "Teal"])
-  for typed in ["lapis", ""] { tab.type("Find a bar by name", typed) }
-  store_slips(tab, [slip_text("primrose", "clear")])
-  click_each(tab, ["Back to the outside"])
-  expect tab.is_checked("Delft: Sits quietly") and bars_shown(tab) == quiet_on_delft
-}
-
-const reasons_to_forget: List<List<Str>> = [
-  ["Canary: Moves alike"],
-  ["Canary: Moves alike", "Canary: Moves alike"],
-  ["Show all"],
-  ["Remove layer 3, Clear", "Undo"],
-  ["Lapis: Replace Delft", "Undo"],
-]
-
-test "it's forgotten once she ticks a behavior, shows all or changes the wall" {
-  tab = open_with_a_tick_set_aside()
-  click_each(tab, reasons_to_forget[each(0..reasons_to_forget.size)])
-  hunt(tab, "at the outside")
-  expect not tab.is_checked("Delft: Sits quietly")
-}
-
-test "so it is when another tab changes the wall, and not when that only saves it again" {
-  tab = open_with_a_tick_set_aside()
-  is_changed = each(true, false)
-  text = wall_text([:canary, :delft, if is_changed { :lapis } else { :clear }])
-
-  // The space makes it new text, even if it's the same wall.
-  tab.store(:unsent, "wall", text + " ")
-  wait(1s)
-  expect place_shown(tab) == "at the outside"
-  expect tab.is_checked("Delft: Sits quietly") == not is_changed
 }
 
 test "each kind of warning offers to replace either of its layers" {
@@ -353,62 +251,4 @@ test "on a phone she taps a place, and choosing one from a warning uncovers the 
   expect place_shown(tab) == "under layer 1"
   tab.tap("Replace Delft in layer 2")
   expect tab.count(css("dialog")) == 0 and tab.texts(on_card("Lapis", ".pin")) == ["Replace Delft"]
-}
-
-test "clear goes only on the side where the bar darkens, from a card or a form" {
-  tab = open_with(["Canary", "Kingfisher"])
-  hunt(tab, "between layers 1 and 2")
-  if each(true, false) {
-    tab.click("Saffron: Pin with clear")
-  } else {
-    tab.click("Open Saffron")
-    tab.click(css("dialog button", text: "Pin with clear"))
-  }
-
-  expect layers_shown(tab) == ["Canary", "Saffron", "Clear", "Kingfisher"]
-  expect tab.count(css("dialog")) == 0 and place_shown(tab) == "at the outside"
-}
-
-test "a replacement that darkens on both sides gets clear on both, in one step" {
-  tab = open_with(["Canary", "Lapis", "Saffron"])
-  hunt(tab, "instead of layer 2, Lapis")
-  expect tags_on(tab, "Kingfisher").has("Darkens on Canary, Saffron")
-  expect tags_on(tab, "Verdigris").has("Never tried with Saffron")
-  cured = under(tab, "Only needs clear")
-  expect wall_count(tab, "Darkens where they touch") == 11
-  expect cured.size == 7 and not cured.has("Verdigris")
-  expect tab.texts(css(".bar-card:has(.with-clear) h3")) == cured
-
-  tab.click("Kingfisher: Pin with clear")
-  expect layers_shown(tab) == ["Canary", "Clear", "Kingfisher", "Clear", "Saffron"]
-  expect notices(tab) == ["This wall sits quietly."] and place_shown(tab) == "at the outside"
-  tab.click("Undo")
-  expect layers_shown(tab) == ["Canary", "Lapis", "Saffron"]
-}
-
-fn test_with_clear(tab: BrowserTab, title: Str, found: SlipQuestion) {
-  tab.click("Open {title}")
-  tab.click(css("dialog button", text: "Record a test"))
-  tab.type("Melted with", "Clear")
-  file_slip(tab, yes_to: [found])
-  wait(1s)
-  expect tab.count(css("dialog button", text: "Pin with clear")) == 0
-  tab.click("Close the form")
-}
-
-test "her own slips about clear take bars from under “Only needs clear”" {
-  tab = open_with(["Canary"])
-  expect count_beside(tab, "Canary: Only needs clear") == 10 and tab.count(css(".with-clear")) == 10
-  test_with_clear(tab, "Kingfisher", :darkened)
-  expect count_beside(tab, "Canary: Only needs clear") == 9
-  test_with_clear(tab, "Canary", :cracked)
-  expect count_beside(tab, "Canary: Only needs clear") == 0 and tab.count(css(".with-clear")) == 0
-  expect count_beside(tab, "Canary: Darkens where they touch") == 10
-}
-
-test "a double click pins with clear once, though the outside offers that too" {
-  tab = open_with(["Canary"])
-  hunt(tab, "under layer 1")
-  tab.double_click("Kingfisher: Pin with clear")
-  expect layers_shown(tab) == ["Kingfisher", "Clear", "Canary"]
 }

@@ -157,7 +157,7 @@ test "anywhere on the page, there's plain praise just while every slip can be re
   }
 }
 
-test "the same goes for a wall that keeps two colors apart" {
+test "a wall that keeps two colors apart gets plain praise just while every slip can be read" {
   tab = open_with(["Canary", "Clear", "Kingfisher"])
   expect plain_praise(tab) == praise
   store_slips(tab, [unknown_bar])

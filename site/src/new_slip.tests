@@ -293,7 +293,7 @@ test "however she answers, the slip is filed as written or kept with its gaps ma
   }
 }
 
-test "the gaps are marked by Enter too, and even if the second bar is missing" {
+test "Enter marks a slip's missing answers, even if its second bar is missing too" {
   tab = open_with([])
   tab.click("Open Primrose")
   tab.click("Record a test")

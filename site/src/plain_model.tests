@@ -145,6 +145,19 @@ fn Model.ticks_with(self, tick: Tick) -> List<Tick> {
   others + [tick]
 }
 
+// A tick shows only while its line does. A lone color has the whole wall's line, so its ticks move
+// there.
+fn Model.fit_ticks_to_lines(edit self) {
+  lines = @lines()
+  for tick in copy @ticks {
+    if lines.size == 1 and tick.against == @staying()[0] {
+      @ticks = @ticks_with(Tick { ..tick, against: none })
+    }
+  }
+
+  @ticks.retain(it => lines.has(it.against))
+}
+
 // The bar, with clear on each side where it darkens.
 fn Model.cased(self, bar: Bar) -> List<Bar> {
   var added: List<Bar> = [bar]
@@ -385,14 +398,9 @@ fn take_step(tab: BrowserTab, edit model: Model, step: Step) {
     }
   }
 
-  lines = model.lines()
-  for tick in copy model.ticks {
-    if lines.size == 1 and tick.against == model.staying()[0] {
-      model.ticks = model.ticks_with(Tick { ..tick, against: none })
-    }
-  }
+  model.fit_ticks_to_lines()
 
-  model.ticks.retain(it => lines.has(it.against))
+  // A change to the wall or to a behavior's tick forgets the ticks that were set aside.
   if model.layers != layers or step is :tick(_, _) { model.ticks_had = model.ticks }
 }
 
@@ -475,7 +483,7 @@ fn hunting_step(edit rng: Rng) -> Step {
   }
 }
 
-test "the page agrees with it as she hunts all over the wall" {
+test "the page agrees with a plain model as she hunts all over the wall" {
   set_time_limit(120s)
   var rng = random.new(each(5, 6, 7, 8))
   expect_agreement(List.filled_by(25, _ => hunting_step(edit rng)))
@@ -487,7 +495,7 @@ fn browsing_step(edit rng: Rng) -> Step {
   :toggle_trait(names[rng.below(names.size)])
 }
 
-test "the page agrees with it as she ticks several boxes under each trait" {
+test "the page agrees with a plain model as she ticks several boxes under each trait" {
   set_time_limit(120s)
   var rng = random.new(each(9, 10, 11))
 
@@ -510,33 +518,33 @@ fn wandering_step(edit rng: Rng) -> Step {
   }
 }
 
-test "the page agrees with it as she ticks, looks at other places and comes back" {
+test "the page agrees with a plain model as she ticks, looks at other places and comes back" {
   set_time_limit(120s)
   var rng = random.new(each(12, 13, 14))
   start: List<Step> = [:tick(0, :moves_alike), :tick(1, :quiet), :tick(2, :untried)]
   expect_agreement(start + List.filled_by(20, _ => wandering_step(edit rng)))
 }
 
-test "the page agrees with it at every place, with clear that darkens on one color" {
+test "the page agrees with a plain model at every place, with clear that darkens on one color" {
   set_time_limit(120s)
   stain = Firing { one: :clear, other: :delft, moved_alike: true, darkened: true, cracked: false }
   start: List<Step> = [:pin(:canary), :pin(:delft), :file_in_another_tab(stain)]
   expect_agreement(start + List.filled_by(9, at => Step.hunt(u8(at))))
 }
 
-test "the page agrees with it on clear at each of three seams that darken" {
+test "the page agrees with a plain model on clear at each of three seams that darken" {
   expect_agreement([
     :pin(:canary), :pin(:kingfisher), :put_clear(2), :undo, :put_clear(1), :put_clear(0),
   ])
 }
 
-test "the page agrees with it on which ticks a lone color is left with" {
+test "the page agrees with a plain model on which ticks a lone color is left with" {
   expect_agreement([
     :tick(0, :cracked), :tick(0, :moves_alike), :tick(1, :quiet), :remove(1), :undo,
   ])
 }
 
-test "the page agrees with it on clear that her own slips set against a color that's used twice" {
+test "the page agrees with a plain model on clear that her slips set against a repeated color" {
   stain = Firing { one: :clear, other: :delft, moved_alike: true, darkened: true, cracked: false }
   expect_agreement([
     :pin(:delft),
@@ -549,7 +557,7 @@ test "the page agrees with it on clear that her own slips set against a color th
   ])
 }
 
-test "the page agrees with it on which colors are kept clean, as untried glass comes and goes" {
+test "the page agrees with a plain model on what's kept clean, as untried glass comes and goes" {
   set_time_limit(120s)
   sound = Firing {
     one: :moonlight,

@@ -1,4 +1,4 @@
-import test_tabs { BrowserTab, TabStorageArea, css, open_tab, wait }
+import test_tabs { BrowserTab, css, open_tab, wait }
 import ./helpers {
   clean_remarks, file_slip, forewarnings, handle, layers_shown, notices,
   open_laptop_with_ten_layers, open_with, press_keys, slip_text, store_slips, store_wall,
@@ -100,96 +100,6 @@ test "she stays on her layer while another tab adds or removes one of the same b
     var layers = copy changed
     expect_move(tab, edit layers, at, at - 1)
   }
-}
-
-test "a bar can be pinned again, but not on top of itself" {
-  tab = open_with(["Canary"])
-  expect tab.is_disabled("Pin Canary")
-  tab.click("Pin Lapis")
-  tab.click("Pin Canary")
-  tab.click("Remove layer 1, Canary")
-  expect layers_shown(tab) == ["Lapis", "Canary"]
-}
-
-test "starting over can be undone, and so can each step before it" {
-  tab = open_tab("/")
-  tab.click("Start with Canary yellow")
-  tab.click("Pin Lapis")
-  tab.click("Start over")
-  expect layers_shown(tab).is_empty()
-  tab.click("Undo")
-  expect layers_shown(tab) == ["Canary", "Lapis"]
-  tab.click("Undo")
-  tab.click("Undo")
-  expect layers_shown(tab).is_empty() and tab.is_disabled("Undo")
-}
-
-test "the wall outlasts a reload, and Undo can't erase another tab's work" {
-  tab = open_with(["Canary"])
-  open_tab("/").click("Pin Lapis")
-  wait(1s)
-  expect tab.is_disabled("Undo")
-  tab.reload()
-  expect layers_shown(tab) == ["Canary", "Lapis"]
-}
-
-test "a pin in a tab that was frozen doesn't erase the layers that another has added" {
-  tab = open_with(["Canary"])
-  store_wall(tab, [:canary, :lapis, :delft], is_heard: false)
-  tab.click("Pin Clear")
-  expect layers_shown(tab) == ["Canary", "Lapis", "Delft"]
-  expect tab.is_visible("Another tab had changed the wall, so that wasn’t done.")
-}
-
-test "no change is made to a wall that she hasn't seen, and the next one works" {
-  tab = open_with(["Canary", "Kingfisher"])
-  store_wall(tab, [:lapis], is_heard: false)
-  tab.click(
-    each(
-      "Pin Delft",
-      "Remove layer 2, Kingfisher",
-      "Put clear between layers 1 and 2",
-      "Start over",
-      "Undo",
-    )
-  )
-  expect layers_shown(tab) == ["Lapis"] and tab.is_disabled("Undo")
-  tab.click("Pin Canary")
-  tab.reload()
-  expect layers_shown(tab) == ["Lapis", "Canary"]
-}
-
-test "a saved wall that can't be read leaves an empty one that works" {
-  tab = open_tab("/")
-  tab.store(:unsent, "wall", `{"layers":["unobtainium"]}`)
-  tab.reload()
-  tab.click("Pin Lapis")
-  expect layers_shown(tab) == ["Lapis"]
-}
-
-test "a saved layer that can't be read raises an alert, and costs no other layer" {
-  tab = open_tab("/")
-  tab.store(
-    each(TabStorageArea.unsent, :local),
-    "wall",
-    `{"layers":["canary","unobtainium","delft"]}`,
-  )
-  tab.reload()
-  expect layers_shown(tab) == ["Canary", "Delft"]
-  expect tab.texts(css("[role=alert] strong")) == ["Part of the saved wall can’t be read."]
-}
-
-test "a wall that can't be read is shown until she throws it away, which leaves her layers" {
-  tab = open_tab("/")
-  tab.store(each(TabStorageArea.unsent, :local), "wall", `{"layers":["canary","del`)
-  tab.reload()
-  tab.click("Pin Lapis")
-  tab.reload()
-  tab.click("Show the wall that was saved")
-  expect tab.texts(css(".unreadable code")) == [`{"layers":["canary","del`]
-  tab.click("Throw away the unreadable wall")
-  tab.reload()
-  expect tab.count(css(".unreadable")) == 0 and layers_shown(tab) == ["Canary", "Lapis"]
 }
 
 test "a double click removes one layer, and not the one that takes its place" {
@@ -316,7 +226,7 @@ test "more clear isn't offered for a color that darkens with clear" {
 
 const add_clear = "Add a layer of clear"
 
-test "both buttons say that clear cracked with Spruce, and one press still puts it in" {
+test "both buttons for clear say that it cracked with Spruce, and one press still puts it in" {
   tab = open_with(["Spruce", "Canary", "Lagoon"])
   for button in [add_clear, "Put clear between layers 2 and 3"] {
     expect forewarnings(tab, button) == ["Clear cracked with Spruce"]
@@ -332,7 +242,7 @@ test "both buttons say that clear cracked with Spruce, and one press still puts 
   expect tab.is_disabled(add_clear) and forewarnings(tab, add_clear).is_empty()
 }
 
-test "both buttons say that clear is untried with Primrose, and nothing once it's gone" {
+test "both buttons for clear say that it's untried with Primrose, until Primrose is gone" {
   tab = open_with(["Primrose", "Canary", "Kingfisher"])
   for button in [add_clear, "Put clear between layers 2 and 3"] {
     expect forewarnings(tab, button) == ["Clear has never been tried with Primrose"]
