@@ -1,5 +1,5 @@
 import test_tabs { BrowserTab, css, in_row, open_tab, wait }
-import ./helpers { layers_shown, notices, open_with }
+import ./helpers { hunt, layers_shown, notices, on_card, open_with }
 
 with test_tabs
 
@@ -104,4 +104,17 @@ test "a form foretells the warning that pinning its bar a second time brings" {
   expect tab.texts(css("dialog .tags li")) == ["Darkens on Kingfisher", "Moves alike"]
   tab.click("Pin to the wall")
   expect notices(tab) == ["Kingfisher and Canary darken where they touch."]
+}
+
+test "cards and forms say what a pin does, where there's no other layer to fight with" {
+  tab = open_tab("/")
+  expect tab.texts(on_card("Canary", ".pin")) == ["Pin as layer 1"]
+  tab.click("Open Canary")
+  expect tab.is_visible("Nothing to fight with yet.")
+  tab.click("Pin to the wall")
+  expect tab.texts(on_card("Canary", ".pin")) == ["Pinned outermost"]
+  hunt(tab, "instead of layer 1, Canary")
+  expect tab.texts(css(".hint")) == ["No other layer would stay, so there’s nothing to fight with."]
+  tab.click("Open Lapis")
+  expect tab.is_enabled(css("dialog button", text: "Replace Canary"))
 }

@@ -32,6 +32,8 @@ pub fn layers_shown(tab: BrowserTab) -> List<Text> { tab.texts(css(".layer-name"
 
 pub fn notices(tab: BrowserTab) -> List<Text> { tab.texts(css(".notice strong")) }
 
+pub fn alerts(tab: BrowserTab) -> List<Text> { tab.texts(css("[role=alert] strong")) }
+
 pub fn clean_remarks(tab: BrowserTab) -> List<Text> {
   tab.texts(css(".remark", showing: "keeps them clean"))
 }

@@ -252,3 +252,37 @@ test "on a phone she taps a place, and choosing one from a warning uncovers the 
   tab.tap("Replace Delft in layer 2")
   expect tab.count(css("dialog")) == 0 and tab.texts(on_card("Lapis", ".pin")) == ["Replace Delft"]
 }
+
+test "dragging a layer with the mouse is one step to undo, and sends the place to the outside" {
+  tab = open_with(["Canary", "Kingfisher", "Clear"])
+  hunt(tab, "under layer 1")
+  tab.drag(handle(3), handle(2))
+  wait(1s)
+  expect layers_shown(tab) == ["Canary", "Clear", "Kingfisher"]
+  expect notices(tab) == ["This wall sits quietly."] and place_shown(tab) == "at the outside"
+  tab.click("Undo")
+  expect layers_shown(tab) == ["Canary", "Kingfisher", "Clear"]
+  expect notices(tab) == ["Canary and Kingfisher darken where they touch."]
+}
+
+test "a move that she calls off with Escape keeps the place and the focus, and isn't a step" {
+  tab = open_with(["Canary", "Clear", "Kingfisher"])
+  hunt(tab, "under layer 1")
+  tab.focus(handle(2))
+  press_keys(tab, ["space", "down", "escape"])
+  expect layers_shown(tab) == ["Canary", "Clear", "Kingfisher"]
+  expect place_shown(tab) == "under layer 1" and tab.is_focused(handle(2))
+  tab.click("Undo")
+  expect layers_shown(tab) == ["Canary", "Clear"]
+}
+
+test "swapping two layers of one bar moves the focus, but keeps the place and isn't a step" {
+  tab = open_with(["Clear", "Canary", "Clear"])
+  tab.click("Remove layer 2, Canary")
+  hunt(tab, "under layer 1")
+  tab.focus(handle(1))
+  press_keys(tab, ["space", "down", "space"])
+  expect tab.is_focused(handle(2)) and place_shown(tab) == "under layer 1"
+  tab.click("Undo")
+  expect layers_shown(tab) == ["Clear", "Canary", "Clear"]
+}

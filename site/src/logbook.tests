@@ -1,6 +1,6 @@
 import test_tabs { BrowserTab, css, in_row }
 import ./helpers {
-  clean_remarks, file_slip, notices, open_with, slip_text, slips_text, store_slips,
+  alerts, clean_remarks, file_slip, notices, open_with, slip_text, slips_text, store_slips,
 }
 
 with test_tabs
@@ -31,8 +31,6 @@ test "filing a slip keeps both those that can be read and those that can't" {
     == [crack_warning, "Harbor Cobalt and Primrose have never been tried together."]
   expect SavedSlips.from_text(tab.stored(:unsent, "slips") else "").unreadable == [unknown_bar]
 }
-
-fn alerts(tab: BrowserTab) -> List<Text> { tab.texts(css("[role=alert] strong")) }
 
 test "an alert counts what can't be read, and shows its text" {
   tab = open_with_saved(slips_text([unknown_bar, crack, "7"]))
@@ -201,4 +199,16 @@ test "a saved slip that has lost only its note counts" {
   expect alerts(tab).is_empty() and clean_remarks(tab).size == 1
   tab.click("Pin Lapis")
   expect notices(tab).has("Canary and Lapis cracked in testing.")
+}
+
+test "a slip that's saved with spaces and in reverse order counts, unless it lacks an answer" {
+  entry = `{ "note": "", "cracked": true, "darkened": false, "moved_alike": true, `
+    + `"day": "2026-06-05", "second": "lapis", "first": "canary" }`
+  tab = open_with(["Canary", "Lapis"])
+  store_slips(tab, [entry])
+  tab.reload()
+  expect notices(tab) == ["Canary and Lapis cracked in testing."] and alerts(tab).is_empty()
+  store_slips(tab, [entry.replace(`"cracked": true, `, "")])
+  tab.reload()
+  expect alerts(tab) == ["1 saved entry among your slips can’t be read."]
 }

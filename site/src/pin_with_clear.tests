@@ -2,7 +2,7 @@
 import test_tabs { BrowserTab, css, wait }
 import ./helpers {
   SlipQuestion, bars_under, count_beside, file_slip, hunt, layers_shown, notices, open_with,
-  place_shown, tags_on, wall_count,
+  place_shown, store_slips, tags_on, wall_count,
 }
 
 with test_tabs
@@ -63,4 +63,15 @@ test "a double click pins with clear once, though the outside offers that too" {
   hunt(tab, "under layer 1")
   tab.double_click("Kingfisher: Pin with clear")
   expect layers_shown(tab) == ["Kingfisher", "Clear", "Canary"]
+}
+
+test "while a slip can't be read, she can still pin with clear, and the words are hedged" {
+  tab = open_with(["Canary"])
+  store_slips(tab, ["7"])
+  expect tab.texts(css(".cell .count")) == ["30", "38", "10", "10", "6", "13"]
+  expect tab.texts(css(".heading"))[3] == "Needs only clear by readable slips"
+  expect tab.count(css(".bar-card button", text: "Pin with clear")) == 10
+  tab.click("Kingfisher: Pin with clear")
+  expect layers_shown(tab) == ["Canary", "Clear", "Kingfisher"]
+  expect notices(tab) == ["No warning from the slips that can be read."]
 }

@@ -1,6 +1,6 @@
 // The wall across reloads, tabs, damage and earlier versions of the page.
 import test_tabs { BrowserTab, TabStorageArea, css, open_blank_tab, open_tab, wait }
-import ./helpers { hunt, layers_shown, open_with, place_shown, store_wall, wall_text }
+import ./helpers { alerts, hunt, layers_shown, open_with, place_shown, store_wall, wall_text }
 
 with test_tabs
 
@@ -56,7 +56,7 @@ test "a saved layer that can't be read raises an alert, and costs no other layer
   )
   tab.reload()
   expect layers_shown(tab) == ["Canary", "Delft"]
-  expect tab.texts(css("[role=alert] strong")) == ["Part of the saved wall can’t be read."]
+  expect alerts(tab) == ["Part of the saved wall can’t be read."]
 }
 
 test "a wall that can't be read is shown until she throws it away, which leaves her layers" {

@@ -85,3 +85,14 @@ test "a tick that's set aside is forgotten if another tab changes the wall, not 
   expect place_shown(tab) == "at the outside"
   expect tab.is_checked("Delft: Sits quietly") == not is_changed
 }
+
+test "“Show all” is hidden while her only tick is set aside, and comes back with it" {
+  tab = open_with(["Canary", "Delft", "Clear"])
+  tab.click("Delft: Sits quietly")
+  expect tab.is_visible("22 of 60 bars") and tab.is_visible("Show all")
+  click_each(tab, ["Replace Delft in layer 2"])
+  expect tab.is_visible("All 60 bars") and not tab.is_visible("Show all")
+  click_each(tab, ["Back to the outside"])
+  expect tab.is_visible("22 of 60 bars") and tab.is_visible("Show all")
+  expect bars_shown(tab).size == 22
+}

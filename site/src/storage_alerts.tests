@@ -1,5 +1,5 @@
 import test_tabs { BrowserTab, TabStorageArea, css, open_tab }
-import ./helpers { click_each, file_slip, layers_shown, notices, open_with }
+import ./helpers { alerts, click_each, file_slip, layers_shown, notices, open_with }
 
 with test_tabs
 
@@ -78,4 +78,21 @@ test "saving again doesn't erase a slip that another tab has filed meanwhile" {
   other.reload()
   expect notices(other).has("Moonlight and Primrose cracked in testing.")
   expect tab.is_visible("Your latest changes aren’t saved.")
+}
+
+test "what an earlier version left unreadable is listed first, and goes last once it's put back" {
+  tab = open_tab("/")
+  tab.store(:local, "wall", `{"layers":["canary","lapis","del`)
+  tab.store(:unsent, "slips.unread", "7")
+  tab.store(:unsent, "slips", "8")
+  tab.reload()
+  two_entries = "2 saved entries among your slips can’t be read."
+  expect alerts(tab) == [two_entries, "Part of the saved wall can’t be read."]
+  tab.click("Show what was saved")
+  expect tab.texts(css("details[open] code")) == ["7", "8"]
+  click_each(tab, ["Throw away unreadable entry 1", "Put it back"])
+  expect tab.texts(css("details[open] code")) == ["8", "7"]
+  click_each(tab, ["Show the wall that was saved", "Throw away the unreadable wall"])
+  tab.reload()
+  expect layers_shown(tab) == ["Canary", "Lapis"] and alerts(tab) == [two_entries]
 }
