@@ -1,3 +1,4 @@
+import random { Rng }
 import time
 import ./bars { Bar }
 import ./helpers { damaged_at, slip_text, slips_text }
@@ -57,6 +58,71 @@ test "a whole slip counts in damaged text, even if that was kept earlier, and th
 test "any slips read back as they were saved" (slips: List<Slip>) {
   saved = SavedSlips { slips }
   expect SavedSlips.from_text(json.encode(saved)) == saved
+}
+
+// `text`, with any of the white space that JSON allows on each side.
+fn spaced(text: Str, edit rng: Rng) -> Text {
+  gaps = ["", "", " ", "\t", "\n", "\r\n  "]
+  "{gaps[rng.below(gaps.size)]}{text}{gaps[rng.below(gaps.size)]}"
+}
+
+// A JSON string in which some of the characters are written by their numbers.
+fn respelled(text: Str, edit rng: Rng) -> Text {
+  var inside = ""
+  for character in text.chars {
+    code = Int(character)
+    if rng.below(4) > 0 {
+      quoted = json.quote("{character}")
+      inside.add(quoted[1..quoted.size - 1])
+    } else if code < 0x10000 {
+      inside.add("\\u{code.hex(4)}")
+    } else {
+      (high, low) = (0xD800 + (code - 0x10000) / 0x400, 0xDC00 + code % 0x400)
+      inside.add("\\u{high.hex(4)}\\u{low.hex(4)}")
+    }
+  }
+
+  "\"{inside}\""
+}
+
+// An object with these members in any order. Their values are JSON already.
+fn shuffled_object(members: [(Text, Text)], edit rng: Rng) -> Text {
+  var written = List<Text>()
+  for (name, value) in members {
+    quoted = respelled(name, edit rng)
+    written.push("{spaced(quoted, edit rng)}:{spaced(value, edit rng)}")
+  }
+
+  rng.shuffle(edit written)
+  spaced("\{{written.join(",")}}", edit rng)
+}
+
+fn respelled_slip(slip: Slip, edit rng: Rng) -> Text {
+  var members: List<(Text, Text)> = [
+    ("first", respelled(slip.first.name, edit rng)),
+    ("second", respelled(slip.second.name, edit rng)),
+    ("day", respelled("{slip.day}", edit rng)),
+    ("moved_alike", "{slip.moved_alike}"),
+    ("darkened", "{slip.darkened}"),
+    ("cracked", "{slip.cracked}"),
+  ]
+
+  if not slip.note.is_empty() or rng.below(2) == 0 {
+    members.push(("note", respelled(slip.note, edit rng)))
+  }
+
+  shuffled_object(members, edit rng)
+}
+
+test "any slips read back, however they're spaced, ordered and escaped" (
+  slips: List<Slip>,
+  seed: u32,
+) {
+  var rng = random.new(seed), entries = List<Text>()
+  for slip in slips { entries.push(respelled_slip(slip, edit rng)) }
+  var members: List<(Text, Text)> = [("slips", "[{entries.join(",")}]")]
+  if rng.below(2) == 0 { members.push(("unreadable", "[ ]")) }
+  expect SavedSlips.from_text(shuffled_object(members, edit rng)) == SavedSlips { slips }
 }
 
 fn outcomes(slips: [Slip]) -> List<(Bar, Bar, Bool, Bool, Bool)> {
