@@ -1,10 +1,10 @@
 // The facets that appear once something is pinned: a line of boxes for the whole wall, and one for
 // each color that would stay in it.
 import icons { Icon }
+import ./behavior_words { label_for }
 import ./browsing
 import ./facet_boxes { FacetBox }
 import ./facets { Behavior, Facet, Subject, subjects }
-import ./logbook
 import ./marks { BehaviorIcon, Dot }
 import ./piece
 
@@ -40,7 +40,7 @@ pub view BehaviorFacets() {
         </div>
         for behavior in Behavior.all {
           <span class="heading tone-{behavior.name}" aria-hidden="true">
-            <BehaviorIcon behavior={behavior}/>{logbook.label_for(behavior)}
+            <BehaviorIcon behavior={behavior}/>{label_for(behavior)}
           </span>
         }
       </div>
@@ -89,7 +89,7 @@ view Cell(subject: Subject, name: Str, behavior: Behavior) {
 
   <div class="cell tone-{behavior.name}">
     if subject.offers(behavior) {
-      <FacetBox facet={@facet} name="{name}: {logbook.label_for(behavior)}"/>
+      <FacetBox facet={@facet} name="{name}: {label_for(behavior)}"/>
     }
   </div>
 }

@@ -4,14 +4,7 @@ import ./places { Gap }
 import ./slips { Slip }
 import ./wall { Reading, Trouble, bars_in, only_needs_clear, readings }
 
-pub table Behavior | label: Str {
-  quiet            | "Sits quietly"
-  moves_alike      | "Moves alike"
-  darkens          | "Darkens where they touch"
-  needs_clear      | "Only needs clear"
-  cracked          | "Cracked in testing"
-  untried          | "Never tried"
-}
+pub type Behavior = quiet | moves_alike | darkens | needs_clear | cracked | untried
 
 pub table filed_under(trouble: Trouble) -> Behavior {
   :cracked => :cracked

@@ -2,6 +2,7 @@ import test_tabs { BrowserTab, css, in_row }
 import ./helpers {
   alerts, clean_remarks, file_slip, notices, open_with, slip_text, slips_text, store_slips,
 }
+import ./saved_slips { SavedSlips }
 
 with test_tabs
 

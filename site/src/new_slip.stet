@@ -43,7 +43,7 @@ pub view NewSlip(bar: Bar, suggested: Bar? = none, on.close) {
       return
     }
 
-    logbook.file(slip)
+    logbook.file(:slip(slip))
     on.close()
   }
 

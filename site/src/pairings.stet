@@ -142,7 +142,7 @@ view Note(pairing: Pairing) {
         key={logbook.slips.size}
         class="ghost icon small discard"
         aria-label="Throw away your slip with {pairing.title}"
-        on.click={logbook.throw_away(logbook.slips[pairing.number])}
+        on.click={logbook.throw_away(:slip(logbook.slips[pairing.number]))}
       >
         <Icon name={icons.trash_2}/>
       </button>

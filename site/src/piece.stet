@@ -44,7 +44,7 @@ pub live layers = @saved.value.layers
 pub live unreadable = @saved.value.unreadable
 pub live is_unsaved = @saved.has_failed
 pub live warnings = wall.warnings(logbook.slips, @layers)
-pub live remarks = wall.remarks(logbook.slips, @layers, not logbook.unreadable.is_empty())
+pub live remarks = wall.remarks(logbook.slips, @layers, logbook.has_unreadable)
 pub live can_undo = @history.can_undo()
 pub live gap = Gap(@layers, @place)
 pub live staying = @gap.staying()

@@ -8,6 +8,24 @@ import ./slips { Slip }
 pub data SavedSlips { slips: List<Slip> = [], unreadable: List<Text> = [] }
 pub SavedSlips is Json { is_saved = true }
 
+// One thing that's saved among her slips.
+pub type Entry = slip(Slip) | unreadable(Text)
+
+pub fn SavedSlips.add(edit self, entry: Entry) {
+  match entry {
+    :slip(slip) => @slips.push(slip)
+    :unreadable(text) => @unreadable.push(text)
+  }
+}
+
+// Returns whether it was there.
+pub fn SavedSlips.remove(edit self, entry: Entry) -> Bool {
+  match entry {
+    :slip(slip) => remove_one(edit @slips, slip)
+    :unreadable(text) => remove_one(edit @unreadable, text)
+  }
+}
+
 // The same JSON, with its slips not yet read.
 data Envelope { slips: List<json.RawJson> = [], unreadable: List<Text> = [] }
 Envelope is Json
@@ -119,7 +137,7 @@ fn read_each(entries: [Text]) -> SavedSlips {
 }
 
 // Two firings can give slips that are alike, and throwing one away leaves the other.
-pub fn remove_one<T: Equal + Copy>(edit entries: List<T>, entry: T) -> Bool {
+fn remove_one<T: Equal + Copy>(edit entries: List<T>, entry: T) -> Bool {
   claim result == (old entries).has(entry)
   claim if result {
     is_permutation(entries + [entry], old entries)

@@ -3,9 +3,10 @@
 import router
 import ./logbook
 import ./piece
+import ./slip_store
 
 pub view StorageAlerts() {
-  if logbook.is_unsaved or piece.is_unsaved { <Unsaved/> }
+  if slip_store.is_unsaved or piece.is_unsaved { <Unsaved/> }
   <UnreadableSlips/>
   <UnreadableWall/>
 }
@@ -24,7 +25,7 @@ view Unsaved() {
     <button
       class="small"
       on.click={
-        logbook.save_again()
+        slip_store.save_again()
         piece.save_again()
       }
     >
@@ -34,24 +35,24 @@ view Unsaved() {
 }
 
 view UnreadableSlips() {
-  if not logbook.unreadable.is_empty() {
+  if logbook.has_unreadable {
     <div class="unreadable tone-cracked">
       <p role="alert">
         <strong>
-          "{logbook.unreadable.size.with_noun("saved entry", "saved entries")} among your slips can’t be read."
+          "{slip_store.unreadable.size.with_noun("saved entry", "saved entries")} among your slips can’t be read."
         </strong>
         " The warnings and facets leave out what can’t be read, so they may miss a crack or a stain."
       </p>
       <details>
         <summary>"Show what was saved"</summary>
         <ul>
-          for position, entry in logbook.unreadable key (position, entry) {
+          for position, entry in slip_store.unreadable key (position, entry) {
             <li>
               <code>{entry}</code>
               <button
                 class="small"
                 aria-label="Throw away unreadable entry {position + 1}"
-                on.click={logbook.throw_away_unreadable(entry)}
+                on.click={logbook.throw_away(:unreadable(entry))}
               >
                 "Throw away"
               </button>

@@ -1,8 +1,8 @@
 // The tags that say how a bar would behave as a new layer.
 import icons { Icon }
 import ./bars { Bar }
+import ./behavior_words { label_for }
 import ./facets { Behavior, Candidate, filed_under }
-import ./logbook
 import ./marks { BehaviorIcon }
 import ./wall { Trouble }
 
@@ -29,7 +29,7 @@ fn wording(candidate: Candidate, behavior: Behavior) -> Text {
     :cracked => "Cracked with {names}"
     :darkens => "Darkens on {names}"
     :untried => "Never tried with {names}"
-    :quiet | :moves_alike | :needs_clear => logbook.label_for(behavior)
+    :quiet | :moves_alike | :needs_clear => label_for(behavior)
   }
 }
 

@@ -136,7 +136,7 @@ view Warnings(on.replace) {
 
 // A slip that can't be read may be the one that says this wall cracks.
 view NoWarnings() {
-  if logbook.unreadable.is_empty() {
+  if not logbook.has_unreadable {
     <li class="notice tone-quiet">
       <BehaviorIcon behavior={:quiet}/>
       <div>
