@@ -1,48 +1,22 @@
 // The wall of the piece that she's planning. It's kept in the browser, and changes can be undone.
-import storage
 import extra/undo
 import widgets/toasts
 import ./bars { Bar }
 import ./facets { Candidate }
 import ./logbook
 import ./places { Gap, Place }
-import ./saved_wall { SavedWall }
 import ./wall
+import ./wall_store { wall_store }
 
 var history = undo.History<List<Bar>>.new()
 
 // Where she's hunting. It names a position, so every change to the wall has to set it again.
 pub var place = Place.outside
 
-// The page used to keep the wall here, where a crash could take its latest changes.
-live old_wall =
-  storage.slot("wall", SavedWall {}, from_text: read_saved, on.outside_change: follow_old_wall())
-
-// The old wall stands in until her first change. It isn't copied as the page opens, since that
-// could overwrite a newer one that's about to come back from a crash.
-live saved = storage.slot(
-  "wall",
-  @old_wall.value,
-  from_text: read_saved,
-  area: :unsent,
-  on.outside_change: catch_up(),
-)
-
-fn follow_old_wall() {
-  if @saved.found is none { catch_up() }
-}
-
-fn catch_up() {
-  @history.clear()
-  @place = :outside
-}
-
-// A slot starts afresh if its reader gives none, so this one never does.
-fn read_saved(text: Str) -> SavedWall? { SavedWall.from_text(text) }
-
-pub live layers = @saved.value.layers
-pub live unreadable = @saved.value.unreadable
-pub live is_unsaved = @saved.has_failed
+live store = wall_store(on.outside_change: catch_up())
+pub live layers = @store.layers
+pub live unreadable = @store.unreadable
+pub live is_unsaved = @store.is_unsaved
 pub live warnings = wall.warnings(logbook.slips, @layers)
 pub live remarks = wall.remarks(logbook.slips, @layers, logbook.has_unreadable)
 pub live can_undo = @history.can_undo()
@@ -99,25 +73,20 @@ fn change_to(next: List<Bar>, keeps_place: Bool = false) {
   save(next, keeps_place)
 }
 
-// A tab that was frozen may not have heard of another's save. Then it only catches up.
 fn save(next: List<Bar>, keeps_place: Bool = false) {
-  seen = copy @layers
-  was_current = @saved.change(it => {
-    if it.layers != seen { return false }
-    it.layers = copy next
-    true
-  })
-
+  was_current = @store.change_to(next)
   if not (was_current and keeps_place) { @place = :outside }
   if not was_current {
     toasts.show("Another tab had changed the wall, so that wasn’t done.", kind: :warning)
   }
 }
 
-pub fn save_again() {
-  if @is_unsaved {
-    @saved.change(_ => {})
-  }
+// Her steps and her place were in the wall as this tab had it.
+fn catch_up() {
+  @history.clear()
+  @place = :outside
 }
 
-pub fn throw_away_unreadable() { @saved.change(it => it.unreadable = none) }
+pub fn save_again() { @store.save_again() }
+
+pub fn throw_away_unreadable() { @store.throw_away_unreadable() }

@@ -36,13 +36,7 @@ Answers is Json
 
 // What couldn't be read before is tried again, since this version of the page may know its bars.
 pub fn SavedSlips.from_text(text: Str) -> SavedSlips {
-  // Text that's just as the page writes it has every answer.
-  if read_strictly<SavedSlips>(text) is some(whole)
-      and whole.unreadable.is_empty()
-      and json.encode(whole) == text {
-    return whole
-  }
-
+  if read_own_text(text) is some(whole) { return whole }
   envelope = read_strictly<Envelope>(text) else return read_each(salvage(text))
   read_each((envelope.slips.map(entry => entry.json()) + envelope.unreadable).flat_map(salvage))
 }
@@ -51,6 +45,14 @@ pub fn SavedSlips.from_text(text: Str) -> SavedSlips {
 pub proof fn reads_back(saved: SavedSlips) {
   require saved.unreadable.is_empty()
   claim SavedSlips.from_text(json.encode(saved)) == saved
+}
+
+// Nearly all text is just as the page wrote it, and reading that in one piece is quicker than slip
+// by slip. It's also what `reads_back` is proved from, and how stet sees that the saved type is
+// still read. It's safe because the page writes every answer.
+fn read_own_text(text: Str) -> SavedSlips? {
+  whole = try read_strictly<SavedSlips>(text)
+  if whole.unreadable.is_empty() and json.encode(whole) == text { whole } else { none }
 }
 
 // Splits text, which needn't be JSON, into the whole slips in it and one entry for all the rest.

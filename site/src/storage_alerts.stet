@@ -7,8 +7,8 @@ import ./slip_store
 
 pub view StorageAlerts() {
   if slip_store.is_unsaved or piece.is_unsaved { <Unsaved/> }
-  <UnreadableSlips/>
-  <UnreadableWall/>
+  if logbook.has_unreadable { <UnreadableSlips/> }
+  if piece.unreadable is some(text) { <UnreadableWall text={text}/> }
 }
 
 // The storage's own notice has announced the failure. This stays until the save works.
@@ -35,57 +35,52 @@ view Unsaved() {
 }
 
 view UnreadableSlips() {
-  if logbook.has_unreadable {
-    <div class="unreadable tone-cracked">
-      <p role="alert">
-        <strong>
-          "{slip_store.unreadable.size.with_noun("saved entry", "saved entries")} among your slips can’t be read."
-        </strong>
-        " The warnings and facets leave out what can’t be read, so they may miss a crack or a stain."
-      </p>
-      <details>
-        <summary>"Show what was saved"</summary>
-        <ul>
-          for position, entry in slip_store.unreadable key (position, entry) {
-            <li>
-              <code>{entry}</code>
-              <button
-                class="small"
-                aria-label="Throw away unreadable entry {position + 1}"
-                on.click={logbook.throw_away(:unreadable(entry))}
-              >
-                "Throw away"
-              </button>
-            </li>
-          }
-        </ul>
-      </details>
-    </div>
-  }
+  live count = slip_store.unreadable.size.with_noun("saved entry", "saved entries")
+
+  <Unreadable
+    headline="{@count} among your slips can’t be read."
+    risk="The warnings and facets leave out what can’t be read, so they may miss a crack or a stain."
+    opener="Show what was saved"
+  >
+    for position, entry in slip_store.unreadable key (position, entry) {
+      <SavedText
+        text={entry}
+        name="unreadable entry {position + 1}"
+        on.throw_away={logbook.throw_away(:unreadable(entry))}
+      />
+    }
+  </Unreadable>
 }
 
-view UnreadableWall() {
-  if piece.unreadable is some(text) {
-    <div class="unreadable tone-cracked">
-      <p role="alert">
-        <strong>"Part of the saved wall can’t be read."</strong>
-        " Layers may be missing, and their warnings with them."
-      </p>
-      <details>
-        <summary>"Show the wall that was saved"</summary>
-        <ul>
-          <li>
-            <code>{text}</code>
-            <button
-              class="small"
-              aria-label="Throw away the unreadable wall"
-              on.click={piece.throw_away_unreadable()}
-            >
-              "Throw away"
-            </button>
-          </li>
-        </ul>
-      </details>
-    </div>
-  }
+view UnreadableWall(text: Str) {
+  <Unreadable
+    headline="Part of the saved wall can’t be read."
+    risk="Layers may be missing, and their warnings with them."
+    opener="Show the wall that was saved"
+  >
+    <SavedText
+      text={text}
+      name="the unreadable wall"
+      on.throw_away={piece.throw_away_unreadable()}
+    />
+  </Unreadable>
+}
+
+view Unreadable(headline: Str, risk: Str, opener: Str, children: view()) {
+  <div class="unreadable tone-cracked">
+    <p role="alert"><strong>{headline}</strong>" {risk}"</p>
+    <details>
+      <summary>{opener}</summary>
+      <ul>children()</ul>
+    </details>
+  </div>
+}
+
+view SavedText(text: Str, name: Str, on.throw_away) {
+  <li>
+    <code>{text}</code>
+    <button class="small" aria-label="Throw away {name}" on.click={on.throw_away()}>
+      "Throw away"
+    </button>
+  </li>
 }

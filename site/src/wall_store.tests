@@ -1,4 +1,3 @@
-// The wall across reloads, tabs, damage and earlier versions of the page.
 import test_tabs { BrowserTab, TabStorageArea, css, open_blank_tab, open_tab, wait }
 import ./helpers { alerts, hunt, layers_shown, open_with, place_shown, store_wall, wall_text }
 
