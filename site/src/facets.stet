@@ -66,13 +66,6 @@ pub fn Candidate.new(slips: [Slip], gap: Gap, bar: Bar) -> Candidate {
   Candidate { bar, needs_clear: only_needs_clear(slips, bar, found), readings: found }
 }
 
-// Clear, as a layer just inside the one at `outer`.
-pub fn Candidate.clear_under(slips: [Slip], layers: [Bar], outer: Int) -> Candidate {
-  require 0 < outer < layers.size
-
-  Candidate { bar: :clear, readings: readings(slips, Gap(layers, :under(outer)), :clear) }
-}
-
 pub fn shelf(slips: [Slip], gap: Gap) -> List<Candidate> {
   claim result.map(candidate => candidate.bar) == Bar.all
   claim every candidate in result { candidate == Candidate(slips, gap, candidate.bar) }

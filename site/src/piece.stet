@@ -22,7 +22,6 @@ pub live remarks = wall.remarks(logbook.slips, @layers, logbook.has_unreadable)
 pub live can_undo = @history.can_undo()
 pub live gap = Gap(@layers, @place)
 pub live staying = @gap.staying()
-pub live outside = Gap(@layers, :outside)
 
 pub fn hunt_at(next: Place) { @place = next }
 
@@ -41,8 +40,10 @@ pub fn pin_with_clear(bar: Bar) {
   }
 }
 
-pub fn put_clear_outside() {
-  if @outside.admits(:clear) { change_to(@outside.filled_with(:clear)) }
+// A button for clear has a place of its own, wherever she's hunting.
+pub fn put_clear_at(own_place: Place) {
+  opening = Gap(@layers, own_place)
+  if opening.admits(:clear) { change_to(opening.filled_with(:clear)) }
 }
 
 pub fn unpin(position: Int) {
@@ -57,8 +58,6 @@ pub fn move_layer(from: Int, to: Int) {
   moved.insert(to, bar)
   change_to(moved)
 }
-
-pub fn put_clear_under(outer: Int) { change_to(wall.with_clear_under(@layers, outer)) }
 
 pub fn start_over() { change_to([]) }
 

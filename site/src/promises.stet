@@ -3,7 +3,7 @@ import ./bars { Bar }
 import ./facets { Behavior, Candidate, filed_under }
 import ./places { Gap, Place }
 import ./slips { Slip, findings, has_cracked, has_darkened, order_does_not_matter, was_tested }
-import ./wall { Reading, Trouble, Warning, reading_in, warnings, with_clear_under }
+import ./wall { Reading, Trouble, Warning, reading_in, warnings }
 
 // A pair that nobody has tested is marked as untried and as nothing else, touching or not.
 pub proof fn untested_reads_as_untested(slips: [Slip], layers: [Bar], inner: Int, outer: Int) {
@@ -23,7 +23,7 @@ pub proof fn a_crack_stays(slips: [Slip], slip: Slip, layers: [Bar], inner: Int,
 }
 
 // Clear between two neighbors lifts the warning that they darken, and neither lifts nor adds
-// another about them.
+// another about them. This is the brief's case of `pinning_keeps_the_other_warnings`.
 pub proof fn clear_lifts_only_darkening(
   slips: [Slip],
   layers: [Bar],
@@ -31,56 +31,35 @@ pub proof fn clear_lifts_only_darkening(
   trouble: Trouble,
 ) {
   require inner + 1 < layers.size
-  claim warnings(slips, with_clear_under(layers, inner + 1))
-      .has(Warning { trouble, inner, outer: inner + 2 })
+
+  spec after = Gap(layers, :under(inner + 1)).filled_with(:clear)
+  claim warnings(slips, after).has(Warning { trouble, inner, outer: inner + 2 })
     == (trouble != :darkens
       and warnings(slips, layers).has(Warning { trouble, inner, outer: inner + 1 }))
 }
 
-// Where a layer is once clear has gone in at `seam`.
-spec fn moved_out(position: Size, seam: Size) -> Int {
-  if position < seam { position } else { position + 1 }
-}
-
-// Among all the layers that were there, clear lifts the darkening at its own seam, and neither
-// lifts nor adds any other warning.
-pub proof fn clear_leaves_the_rest_of_the_wall(
+// A new layer, even of clear, is judged against each of the others by its own slips, and isn't
+// taken on trust.
+pub proof fn a_pin_brings_its_own_warnings(
   slips: [Slip],
-  layers: [Bar],
-  seam: Size,
+  gap: Gap,
+  bar: Bar,
   trouble: Trouble,
-  inner: Size,
-  outer: Size,
+  other: Size,
 ) {
-  require 0 < seam < layers.size
+  spec (at, after) = (gap.inner.size, gap.filled_with(bar))
 
-  spec is_lifted = trouble == :darkens and inner == seam - 1 and outer == seam
-  spec moved = Warning { trouble, inner: moved_out(inner, seam), outer: moved_out(outer, seam) }
-  claim warnings(slips, with_clear_under(layers, seam)).has(moved)
-    == (warnings(slips, layers).has(Warning { trouble, inner, outer }) and not is_lifted)
-}
+  require other < after.size
 
-// The new layer is judged against each of the others by clear's own slips, and isn't taken on
-// trust.
-pub proof fn clear_brings_its_own_warnings(
-  slips: [Slip],
-  layers: [Bar],
-  seam: Size,
-  trouble: Trouble,
-  position: Size,
-) {
-  require 0 < seam < layers.size and position < layers.size
-
-  spec bar = layers[position]
-  spec moved = moved_out(position, seam)
+  spec color = after[other]
   spec is_earned = match trouble {
-    :cracked => has_cracked(slips, bar, :clear)
-    :darkens => has_darkened(slips, bar, :clear) and seam - 1 <= position <= seam
-    :untried => bar != :clear and not was_tested(slips, bar, :clear)
+    :cracked => has_cracked(slips, color, bar)
+    :darkens => has_darkened(slips, color, bar) and at - 1 <= other <= at + 1
+    :untried => color != bar and not was_tested(slips, color, bar)
   }
 
-  claim is_earned == warnings(slips, with_clear_under(layers, seam))
-    .has(Warning { trouble, inner: min(moved, seam), outer: max(moved, seam) })
+  claim is_earned
+    == warnings(slips, after).has(Warning { trouble, inner: min(other, at), outer: max(other, at) })
 }
 
 // In the catalog too, an untested pair is filed under "Never tried" and nowhere else, and one such
@@ -170,8 +149,8 @@ spec fn warns_with(
   }
 }
 
-// The harm to avoid is a warning that she hears of only after the press. A card, a form or "Add a
-// layer of clear" names a color under a trouble just when the new layer gets that warning with it.
+// The harm to avoid is a warning that she hears of only after the press. A card, a form or a button
+// for clear names a color under a trouble just when the new layer gets that warning with it.
 pub proof fn a_pin_foretells_its_warnings(
   slips: [Slip],
   gap: Gap,
@@ -193,28 +172,6 @@ pub proof fn a_pin_foretells_its_warnings(
   a_layer_is_warned_as_it_reads(slips, after, gap.inner.size, trouble, color)
 }
 
-// So does "Put clear between", for the colors on both sides of it.
-pub proof fn clear_between_foretells_its_warnings(
-  slips: [Slip],
-  layers: [Bar],
-  seam: Size,
-  trouble: Trouble,
-  color: Bar,
-) {
-  require 0 < seam < layers.size
-
-  spec after = with_clear_under(layers, seam)
-  claim Candidate.clear_under(slips, layers, seam).partners(filed_under(trouble)).has(color)
-    == warns_with(warnings(slips, after), after, seam, trouble, color)
-
-  spec reading = reading_in(slips, Gap(layers, :under(seam)), color, :clear)
-  spec is_partner = layers.has(color) and color != :clear
-  spec candidate = Candidate.clear_under(slips, layers, seam)
-  prove candidate.readings.has(reading) == is_partner
-  prove candidate.partners(filed_under(trouble)).has(color) == (is_partner and reading.has(trouble))
-  a_layer_is_warned_as_it_reads(slips, after, seam, trouble, color)
-}
-
 proof fn a_layer_is_warned_as_it_reads(
   slips: [Slip],
   layers: [Bar],
@@ -234,6 +191,7 @@ proof fn a_layer_is_warned_as_it_reads(
 }
 
 // A pin puts the bar at the place that she chose, and takes out no layer but the one it replaces.
+// A button for clear makes a pin like any other.
 pub proof fn a_pin_goes_to_its_place(layers: [Bar], place: Place, bar: Bar) {
   require place.is_in(layers)
 

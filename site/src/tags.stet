@@ -33,22 +33,8 @@ fn wording(candidate: Candidate, behavior: Behavior) -> Text {
   }
 }
 
-// A button that adds clear, in one frame with that layer's warnings, so that they aren't taken for
-// the wall's. `id` is for the button's aria-describedby.
-pub view Forewarned(id: HtmlName, candidate: Candidate, children: view()) {
-  live has_warning = candidate.readings.any(reading => not reading.is_quiet())
-
-  <div class="forewarned" class.has-warning={@has_warning}>
-    if @has_warning {
-      <p class="lead-in">"If you add clear, the wall will warn:"</p>
-    }
-    <WarningTags id={id} candidate={candidate}/>
-    children()
-  </div>
-}
-
-// These name the bar, since the button may stand by other colors.
-view WarningTags(id: HtmlName, candidate: Candidate) {
+// A new layer's warnings alone. These name the bar, since they may stand by other colors.
+pub view WarningTags(id: HtmlName, candidate: Candidate) {
   <ul id={id} class="tags">
     for trouble in Trouble.all {
       partners = candidate.partners(filed_under(trouble))

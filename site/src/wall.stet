@@ -131,15 +131,6 @@ fn warnings_between(slips: [Slip], layers: [Bar], inner: Int, outer: Int) -> Lis
     .map(trouble => Warning { trouble, inner, outer })
 }
 
-// The wall with a layer of clear just inside the layer at `outer`.
-pub fn with_clear_under(layers: [Bar], outer: Int) -> List<Bar> {
-  require 0 < outer < layers.size
-  claim result.size == layers.size + 1 and result[outer] == :clear
-  claim result[..outer] + result[outer + 1..] == layers
-
-  layers[..outer] + [Bar.clear] + layers[outer..]
-}
-
 // The wall with `bar` in the gap, and a layer of clear on each side where it would darken.
 pub fn cased_in_clear(slips: [Slip], gap: Gap, bar: Bar) -> List<Bar> {
   var cased = copy gap

@@ -24,8 +24,9 @@ test "a wall with no pair in it has no warnings" {
 test "clear lifts a darkening, but only where it's put" {
   layers: List<Bar> = [:canary, :kingfisher, :canary]
   expect listed(layers) == ["darkens 0-1", "darkens 1-2"]
-  expect with_clear_under(layers, 1) == [:canary, :clear, :kingfisher, :canary]
-  expect listed(with_clear_under(layers, 1)) == ["darkens 2-3"]
+  parted = Gap(layers, :under(1)).filled_with(:clear)
+  expect parted == [:canary, :clear, :kingfisher, :canary]
+  expect listed(parted) == ["darkens 2-3"]
 }
 
 test "a crack reaches through any amount of clear, in either order" {

@@ -35,8 +35,8 @@ h2 { margin: 0; font: 600 1.3rem var(--font-heading) }
 }
 
 .notice small { display: block; margin-top: 0.15rem; font-size: 0.8rem; color: var(--ink) }
-.notice button { margin-top: 0.4rem; border: 1px solid var(--tone); background: var(--paper) }
+.notice button { margin-top: 0.4rem }
+.notice button, .notice :global(div.forewarned button) { border: 1px solid var(--tone); background: var(--paper) }
 .notice :global(div.forewarned) { width: fit-content; margin-top: 0.4rem }
-.notice :global(div.forewarned button) { margin: 0 }
 .replacements { display: flex; flex-wrap: wrap; gap: 0 0.9rem; margin-top: 0.2rem }
 .remark { margin: 0 }

@@ -2,8 +2,9 @@
 import icons { Icon }
 import extra/sortable { Sortable }
 import ./bars { Bar }
+import ./clear_button { ClearButton }
 import ./cross_section { CrossSection }
-import ./facets { Candidate, filed_under }
+import ./facets { filed_under }
 import ./hunt { PlacePicker, ReplaceButton }
 import ./layer_rows { LayerRow, rows_for }
 import ./logbook
@@ -12,7 +13,6 @@ import ./new_slip { NewSlip }
 import ./opened
 import ./piece
 import ./swatch { SwatchKey }
-import ./tags { Forewarned }
 import ./wall { Remark, Trouble, Warning, bars_in }
 
 // The untested pair whose slip she's writing.
@@ -42,16 +42,9 @@ pub view WallPanel(on.replace) {
     } else {
       <PlacePicker/>
       <Layers/>
-      <Forewarned id="clear-outermost" candidate={Candidate(logbook.slips, piece.outside, :clear)}>
-        <button
-          class="small"
-          aria-describedby="clear-outermost"
-          disabled={not piece.outside.admits(:clear)}
-          on.click={piece.put_clear_outside()}
-        >
-          <Icon name={icons.plus}/>"Add a layer of clear"
-        </button>
-      </Forewarned>
+      <ClearButton place={:outside} warnings_id="clear-outermost">
+        <Icon name={icons.plus}/>"Add a layer of clear"
+      </ClearButton>
     }
     <div aria-live="polite"><Warnings on.replace={on.replace()}/></div>
     for remark in piece.remarks key remark { <RemarkNote remark={remark}/> }
@@ -164,39 +157,33 @@ table complaint(trouble: Trouble) -> Str {
 view WarningNote(warning: Warning, on.replace) {
   inner = piece.layers.get(warning.inner) else return
   outer = piece.layers.get(warning.outer) else return
-  place = "{warning.inner + 1} and {warning.outer + 1}"
+  numbers = "{warning.inner + 1} and {warning.outer + 1}"
 
   <li class="notice tone-{warning.trouble.name}">
     <BehaviorIcon behavior={filed_under(warning.trouble)}/>
     <div>
       <strong>"{inner.title} and {outer.title} {complaint(warning.trouble)}."</strong>
       <small>
-        "Layers {place}."
+        "Layers {numbers}."
         if warning.trouble == :cracked { " Clear between them won’t help." }
       </small>
       if warning.trouble == :untried {
         <button
           class="small"
-          aria-label="Record a test of layers {place}"
+          aria-label="Record a test of layers {numbers}"
           on.click={@recording = (inner, outer)}
         >
           "Record a test"
         </button>
       }
       if warning.trouble == :darkens and inner != :clear and outer != :clear {
-        <Forewarned
-          id="clear-under-{warning.outer}"
-          candidate={Candidate.clear_under(logbook.slips, piece.layers, warning.outer)}
+        <ClearButton
+          place={:under(warning.outer)}
+          warnings_id="clear-under-{warning.outer}"
+          aria-label="Put clear between layers {numbers}"
         >
-          <button
-            class="small"
-            aria-label="Put clear between layers {place}"
-            aria-describedby="clear-under-{warning.outer}"
-            on.click={piece.put_clear_under(warning.outer)}
-          >
-            "Put clear between"
-          </button>
-        </Forewarned>
+          "Put clear between"
+        </ClearButton>
       }
       <div class="replacements">
         <ReplaceButton position={warning.inner} bar={inner} on.choose={on.replace()}/>
