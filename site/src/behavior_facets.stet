@@ -14,7 +14,7 @@ var is_folded = false
 fn is_showing(subject: Subject) -> Bool {
   not @is_folded
     or subject == :whole_wall
-    or Behavior.all.any(behavior => browsing.ticks.facets.has(:against(subject, behavior)))
+    or Behavior.all.any(behavior => browsing.is_ticked(:against(subject, behavior)))
 }
 
 pub view BehaviorFacets() {

@@ -1,29 +1,31 @@
 // What she's looking for, and the bars that answer to it.
 import text_search
 import unicode
-import ./asked { Asked }
 import ./facets { Facet, shelf }
 import ./piece
 import ./logbook
+import ./ticks { Asked }
 
 pub var search = ""
-var chosen = Asked()
-live here = @chosen.at(piece.layers, piece.staying)
-pub live ticks = @here.showing()
+
+// `last_asked` lags behind a change of wall or place, and `asked` is it brought up to date.
+var last_asked = Asked()
+live asked = @last_asked.at(piece.layers, piece.place)
+live showing_ticks = @asked.showing()
 
 // The next change to the wall goes by the ticks that are showing now.
 task follow_the_wall {
-  restart on piece.layers, piece.staying
+  restart on piece.layers, piece.place
 
-  @chosen = @here
+  @last_asked = @asked
 }
 
 // The list and the counts both start from `named`, so the counts allow for the search.
 live candidates = shelf(logbook.slips, piece.gap)
 live sought = search_key(@search)
 live named = @candidates.filter(it => search_key(it.bar.title).contains(@sought))
-pub live shown = @ticks.matching(@named)
-pub live is_narrowed = not @ticks.facets.is_empty() or not @search.is_empty()
+pub live shown = @showing_ticks.matching(@named)
+pub live is_narrowed = not @showing_ticks.facets.is_empty() or not @search.is_empty()
 
 // A search goes by letters and digits alone, whatever their case and accents.
 fn search_key(text: Str) -> Text {
@@ -35,13 +37,16 @@ fn search_key(text: Str) -> Text {
   kept
 }
 
-pub fn count_for(facet: Facet) -> Int { @ticks.count_for(@named, facet) }
+// A tick that's set aside doesn't count.
+pub fn is_ticked(facet: Facet) -> Bool { @showing_ticks.facets.has(facet) }
 
-pub fn tick(facet: Facet, is_ticked: Bool) { @chosen = @here.ticking(facet, is_ticked) }
+pub fn count_for(facet: Facet) -> Int { @showing_ticks.count_for(@named, facet) }
+
+pub fn tick(facet: Facet, is_on: Bool) { @last_asked = @asked.ticking(facet, is_on) }
 
 pub fn search_for(text: Str) { @search = text }
 
 pub fn show_all() {
   @search = ""
-  @chosen = Asked()
+  @last_asked = Asked()
 }

@@ -47,7 +47,7 @@ pub view FacetBox(facet: Facet, name: Str, children: view()) {
       class="tick-box"
       aria-label={name}
       aria-describedby="count-{name}"
-      checked={browsing.ticks.facets.has(facet)}
+      checked={browsing.is_ticked(facet)}
       on.change={browsing.tick(facet, checked)}
     />
     <span class="wording">children()</span>

@@ -1,12 +1,12 @@
 // Which bars each facet picks, and what ticking it does. The spec functions say it from the slips
 // and the bars' traits alone, so that a mistake in the readings or the facets can't make a count
 // and its list wrong together.
-import ./asked { Asked }
 import ./bars { Bar }
 import ./clear_promises { is_cured_by_clear, needs_clear_by_its_slips }
-import ./facets { Behavior, Candidate, Facet, Subject, Ticks, shelf, subjects }
-import ./places { Gap }
+import ./facets { Behavior, Candidate, Facet, Subject, shelf, subjects }
+import ./places { Gap, Place }
 import ./slips { Slip, always_moved_alike, has_cracked, has_darkened, was_tested }
+import ./ticks { Asked, Ticks }
 import ./wall { bars_in, reading_in }
 
 spec fn stays(gap: Gap, color: Bar) -> Bool { gap.inner.has(color) or gap.outer.has(color) }
@@ -300,10 +300,12 @@ pub proof fn a_colors_tick_lasts_as_long_as_it_does(
 pub proof fn looking_elsewhere_changes_nothing(
   earlier: Asked,
   layers: [Bar],
-  here: [Bar],
-  passed: [Bar],
-  there: [Bar],
+  here: Place,
+  passed: Place,
+  there: Place,
 ) {
+  require here.is_in(layers) and passed.is_in(layers) and there.is_in(layers)
+
   spec asked = earlier.at(layers, here)
   claim asked.at(layers, passed).at(layers, there) == asked.at(layers, there)
   claim asked.at(layers, here) == asked
@@ -313,11 +315,12 @@ pub proof fn looking_elsewhere_changes_nothing(
 pub proof fn a_trait_forgets_nothing(
   earlier: Asked,
   layers: [Bar],
-  here: [Bar],
-  there: [Bar],
+  here: Place,
+  there: Place,
   facet: Facet,
   is_ticked: Bool,
 ) {
+  require here.is_in(layers) and there.is_in(layers)
   require facet is not :against(_, _)
 
   spec asked = earlier.at(layers, here)
@@ -325,29 +328,32 @@ pub proof fn a_trait_forgets_nothing(
     == asked.ticking(facet, is_ticked)
 }
 
-// After a change to the wall or to a behavior's tick, each place starts from the ticks that were
-// showing, and from none that were set aside.
-pub proof fn a_change_forgets_what_was_set_aside(
-  earlier: Asked,
-  layers: [Bar],
-  here: [Bar],
-  changed: [Bar],
-  next: [Bar],
-  there: [Bar],
-  facet: Facet,
-) {
-  spec asked = earlier.at(layers, here)
-  claim if changed != layers {
-    asked.at(changed, next).at(changed, there).showing()
-      == asked.showing().fitted_to(next).fitted_to(there)
-  }
+spec fn fitted_at(ticks: Ticks, layers: [Bar], place: Place) -> Ticks {
+  require place.is_in(layers)
 
-  claim if facet is :against(_, _) {
-    asked.ticking(facet, true).at(layers, there).showing()
-        == asked.showing().choosing(facet).fitted_to(there)
-      and asked.ticking(facet, false).at(layers, there).showing()
-        == asked.showing().without(facet).fitted_to(there)
-  }
+  ticks.fitted_to(Gap(layers, place).staying())
+}
+
+// After a change to the wall, each place starts from the ticks that were showing, and from none
+// that were set aside. `next` is where the change leaves her.
+pub proof fn a_new_wall_forgets_what_was_set_aside(
+  asked: Asked,
+  changed: [Bar],
+  next: Place,
+  there: Place,
+) {
+  require changed != asked.layers and next.is_in(changed) and there.is_in(changed)
+  claim asked.at(changed, next).at(changed, there).showing()
+    == fitted_at(fitted_at(asked.showing(), changed, next), changed, there)
+}
+
+// Each place also starts from the ticks that were showing once she ticks or unticks a behavior.
+pub proof fn a_behavior_forgets_what_was_set_aside(asked: Asked, there: Place, facet: Facet) {
+  require there.is_in(asked.layers) and facet is :against(_, _)
+  claim asked.ticking(facet, true).at(asked.layers, there).showing()
+    == fitted_at(asked.showing().choosing(facet), asked.layers, there)
+  claim asked.ticking(facet, false).at(asked.layers, there).showing()
+    == fitted_at(asked.showing().without(facet), asked.layers, there)
 }
 
 // Whatever is set aside, ticking or unticking a box that's on the page changes no other that's
@@ -365,17 +371,17 @@ pub proof fn a_tick_acts_on_what_shows(asked: Asked, facet: Facet, is_ticked: Bo
       asked.showing().facets.has(other) and not is_replaced
     }
 
-  no_tick_is_out_of_sight(asked.staying, after.ticks, other)
+  no_tick_is_out_of_sight(asked.staying, after.remembered, other)
   if facet is :against(_, _) {
     a_tick_changes_only_its_question(asked.showing(), facet, other)
-    prove every ticked in after.ticks.facets { is_offered(ticked, asked.staying) } by {
-      no_tick_is_out_of_sight(asked.staying, asked.ticks, ticked)
+    prove every ticked in after.remembered.facets { is_offered(ticked, asked.staying) } by {
+      no_tick_is_out_of_sight(asked.staying, asked.remembered, ticked)
     }
   } else {
-    no_tick_is_out_of_sight(asked.staying, asked.ticks, other)
+    no_tick_is_out_of_sight(asked.staying, asked.remembered, other)
     prove every ticked: Facet {
-      after.ticks.facets.has(ticked)
-        == if ticked == facet { is_ticked } else { asked.ticks.facets.has(ticked) }
+      after.remembered.facets.has(ticked)
+        == if ticked == facet { is_ticked } else { asked.remembered.facets.has(ticked) }
     }
   }
 }

@@ -1,4 +1,4 @@
-// The facets: which bars each one fits, which are on offer, and what their counts are.
+// The facets: which are on offer, and which bars each one fits.
 import ./bars { Bar, Hue, Opacity, Reheating, Stiffness }
 import ./places { Gap }
 import ./slips { Slip }
@@ -36,25 +36,6 @@ pub type Facet =
   | stiffness(Stiffness)
   | reheating(Reheating)
   | against(Subject, Behavior)
-
-fn Facet.shares_trait_with(self, other: Facet) -> Bool {
-  match self {
-    :hue(_) => other is :hue(_)
-    :opacity(_) => other is :opacity(_)
-    :stiffness(_) => other is :stiffness(_)
-    :reheating(_) => other is :reheating(_)
-    :against(_, _) => false
-  }
-}
-
-// Rivals answer the same question about behavior, so ticking one unticks the other. How a bar moves
-// is a question apart from what trouble it gives.
-fn Facet.is_rival_of(self, other: Facet) -> Bool {
-  self is :against(subject, behavior)
-    and other is :against(other_subject, other_behavior)
-    and subject == other_subject
-    and (behavior == :moves_alike) == (other_behavior == :moves_alike)
-}
 
 // A bar as it would be if it were a new layer of the wall.
 pub data Candidate { key bar: Bar, readings: List<Reading>, needs_clear: Bool = false }
@@ -115,73 +96,4 @@ pub fn Candidate.fits(self, facet: Facet) -> Bool {
     :reheating(reheating) => @bar.reheating == reheating
     :against(subject, behavior) => @behaves(subject, behavior)
   }
-}
-
-// The facets that are chosen, of which no two are rivals.
-pub type Ticks { pub readonly facets: List<Facet> }
-  claim every one in @facets {
-    every other in @facets { one == other or not one.is_rival_of(other) }
-  }
-
-pub fn Ticks.new() -> Ticks { Ticks { facets: [] } }
-
-pub fn Ticks.choosing(self, facet: Facet) -> Ticks {
-  if @facets.has(facet) { return self }
-  Ticks { facets: @facets.filter(other => not other.is_rival_of(facet)) + [facet] }
-}
-
-pub fn Ticks.without(self, facet: Facet) -> Ticks {
-  Ticks { facets: @facets.filter(other => other != facet) }
-}
-
-// Drops the ticks whose boxes this wall doesn't offer, so that nothing filters out of sight. A lone
-// color's line is the whole wall's, so its ticks move there.
-pub fn Ticks.fitted_to(self, layers: [Bar]) -> Ticks {
-  ticks = if bars_in(layers) is [lone] { @extended_to_wall(lone) } else { self }
-  offered = subjects(layers)
-  Ticks {
-    facets: ticks.facets.filter(facet => if facet is :against(subject, _) {
-      offered.has(subject)
-    } else {
-      true
-    }),
-  }
-}
-
-// Also asks of the whole wall whatever is ticked for one color.
-fn Ticks.extended_to_wall(self, color: Bar) -> Ticks {
-  claim every facet: Facet {
-    result.facets.has(facet)
-      == ((facet is :against(:whole_wall, asked) and @facets.has(:against(:layer(color), asked)))
-        or (@facets.has(facet) and not any other: Behavior {
-          @facets.has(:against(:layer(color), other))
-            and Facet.against(:whole_wall, other).is_rival_of(facet)
-        }))
-  }
-
-  added = Behavior.all
-    .filter(behavior => @facets.has(:against(:layer(color), behavior)))
-    .map(behavior => Facet.against(:whole_wall, behavior))
-  Ticks { facets: @facets.filter(facet => not added.any(it => it.is_rival_of(facet))) + added }
-}
-
-// A bar has to fit each tick, or else another that's under the same trait.
-pub fn Ticks.admits(self, candidate: Candidate) -> Bool {
-  @facets.all(
-    facet => candidate.fits(facet)
-      or @facets.any(other => other.shares_trait_with(facet) and candidate.fits(other))
-  )
-}
-
-pub fn Ticks.matching(self, candidates: [Candidate]) -> List<Candidate> {
-  candidates.filter(candidate => @admits(candidate))
-}
-
-// The number that's written beside a facet.
-pub fn Ticks.count_for(self, candidates: [Candidate], facet: Facet) -> Int {
-  claim result == @choosing(facet).matching(candidates).size
-  claim if @facets.has(facet) { result == @matching(candidates).size }
-
-  chosen = @choosing(facet)
-  candidates.count(candidate => chosen.admits(candidate))
 }

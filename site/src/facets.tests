@@ -1,5 +1,6 @@
 import time
 import ./shoebox { studio_slips }
+import ./ticks { Ticks }
 
 fn blues(layers: [Bar], subject: Subject, behavior: Behavior) -> List<Bar> {
   ticks = Ticks().choosing(:hue(:blue)).choosing(:against(subject, behavior))
@@ -27,21 +28,6 @@ test "clear over Canary changes only which blues darken" {
   expect blues(layers, :whole_wall, :cracked) == [:delft, :midnight]
   expect blues(layers, :whole_wall, :untried) == [:moonlight, :thunderhead]
   expect blues(layers, :layer(:clear), :untried) == [:thunderhead]
-}
-
-test "a tick replaces its rival and keeps the rest" {
-  moves = Facet.against(:whole_wall, :moves_alike)
-  ticks = Ticks().choosing(:hue(:red)).choosing(moves).choosing(:against(:whole_wall, :cracked))
-  expect ticks.choosing(:hue(:blue)).choosing(:against(:whole_wall, :quiet)).facets
-    == [:hue(:red), moves, :hue(:blue), :against(:whole_wall, :quiet)]
-}
-
-test "a tick goes when its row of facets does" {
-  quiet = Facet.against(:whole_wall, :quiet)
-  ticks = Ticks().choosing(:hue(:red)).choosing(quiet).choosing(:against(:layer(:canary), :quiet))
-  expect ticks.fitted_to([:canary, :clear]) == ticks
-  expect ticks.fitted_to([:canary]).facets == [:hue(:red), quiet]
-  expect ticks.fitted_to([]).facets == [:hue(:red)]
 }
 
 // `stains` are more pairs that have darkened, beside the studio's.
