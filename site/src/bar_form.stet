@@ -3,7 +3,7 @@ import icons { Icon }
 import widgets/dialog
 import ./bars { Bar, Hue, Opacity, Reheating, Stiffness }
 import ./facets { Candidate }
-import ./marks { BehaviorIcon, Tick }
+import ./marks { NeedsClearIcon, Tick }
 import ./opened
 import ./pairings { Pairings }
 import ./piece
@@ -102,7 +102,7 @@ view PinButtons(candidate: Candidate) {
           opened.close()
         }
       >
-        <BehaviorIcon behavior={:needs_clear}/>"Pin with clear"
+        <NeedsClearIcon/>"Pin with clear"
       </button>
     }
   </div>

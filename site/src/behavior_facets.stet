@@ -5,8 +5,28 @@ import ./behavior_words { label_for }
 import ./browsing
 import ./facet_boxes { FacetBox }
 import ./facets { Behavior, Facet, Subject, subjects }
-import ./marks { BehaviorIcon, Dot }
+import ./marks { BehaviorIcon, Dot, NeedsClearIcon }
 import ./piece
+
+// The columns, from left to right. Each has a behavior, but for "Only needs clear".
+table Column  | behavior: Behavior? {
+  quiet       | :quiet
+  moves_alike | :moves_alike
+  darkens     | :darkens
+  needs_clear | none
+  cracked     | :cracked
+  untried     | :untried
+}
+
+fn Column.label(self) -> Text {
+  if @behavior is some(behavior) { label_for(behavior) } else { behavior_words.needs_clear_label }
+}
+
+// Its box on a line, if that line has one.
+fn Column.facet_on(self, subject: Subject) -> Facet? {
+  if @behavior is some(behavior) { return Facet.against(subject, behavior) }
+  if subject == :whole_wall { Facet.needs_clear } else { none }
+}
 
 var is_folded = false
 
@@ -38,17 +58,24 @@ pub view BehaviorFacets() {
           </span>
           if @offered.size > 1 { <FoldButton/> }
         </div>
-        for behavior in Behavior.all {
-          <span class="heading tone-{behavior.name}" aria-hidden="true">
-            <BehaviorIcon behavior={behavior}/>{label_for(behavior)}
-          </span>
-        }
+        for column in Column.all { <Heading column={column}/> }
       </div>
       for subject in @offered if is_showing(subject) key subject {
         <Line subject={subject} is_alone={@offered.size == 1}/>
       }
     </div>
   }
+}
+
+view Heading(column: Column) {
+  <span class="heading tone-{column.name}" aria-hidden="true">
+    if column.behavior is some(behavior) {
+      <BehaviorIcon behavior={behavior}/>
+    } else {
+      <NeedsClearIcon/>
+    }
+    {column.label()}
+  </span>
 }
 
 view Line(subject: Subject, is_alone: Bool) {
@@ -68,8 +95,12 @@ view Line(subject: Subject, is_alone: Bool) {
         <small>"touches"</small>
       }
     </span>
-    for behavior in Behavior.all {
-      <Cell subject={subject} name={@name} behavior={behavior}/>
+    for column in Column.all {
+      <div class="cell tone-{column.name}">
+        if column.facet_on(subject) is some(facet) {
+          <FacetBox facet={facet} name="{@name}: {column.label()}"/>
+        }
+      </div>
     }
   </div>
 }
@@ -82,14 +113,4 @@ view FoldButton() {
       "Fold single colors" <Icon name={icons.chevron_up}/>
     }
   </button>
-}
-
-view Cell(subject: Subject, name: Str, behavior: Behavior) {
-  live facet = Facet.against(subject, behavior)
-
-  <div class="cell tone-{behavior.name}">
-    if subject.offers(behavior) {
-      <FacetBox facet={@facet} name="{name}: {label_for(behavior)}"/>
-    }
-  </div>
 }

@@ -5,7 +5,7 @@ import ./browsing
 import ./behavior_facets { BehaviorFacets }
 import ./facets { Candidate }
 import ./hunt { PlaceReminder }
-import ./marks { BehaviorIcon }
+import ./marks { NeedsClearIcon }
 import ./tags { Tags }
 import ./opened
 import ./piece
@@ -87,7 +87,7 @@ view PinButtons(candidate: Candidate) {
         aria-label="{bar.title}: Pin with clear"
         on.click={piece.pin_with_clear(bar)}
       >
-        <BehaviorIcon behavior={:needs_clear}/>"Pin with clear"
+        <NeedsClearIcon/>"Pin with clear"
       </button>
     }
   </div>

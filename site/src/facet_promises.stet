@@ -24,7 +24,6 @@ pub spec fn pair_is(behavior: Behavior, slips: [Slip], gap: Gap, pinned: Bar, ba
     :quiet => is_tested and not cracks and not darkens
     :moves_alike => is_tested and always_moved_alike(slips, pinned, bar)
     :darkens => darkens
-    :needs_clear => false
     :cracked => cracks
     :untried => not is_tested
   }
@@ -49,8 +48,8 @@ pub spec fn belongs_under(facet: Facet, slips: [Slip], gap: Gap, bar: Bar) -> Bo
     :opacity(opacity) => bar.opacity == opacity
     :stiffness(stiffness) => bar.stiffness == stiffness
     :reheating(reheating) => bar.reheating == reheating
-    :against(_, _) if is_barred(gap, bar) => false
-    :against(:whole_wall, :needs_clear) => is_cured_by_clear(slips, gap, bar)
+    :against(_, _) | :needs_clear if is_barred(gap, bar) => false
+    :needs_clear => is_cured_by_clear(slips, gap, bar)
     :against(:whole_wall, behavior) => wall_is(behavior, slips, gap, bar)
     :against(:layer(pinned), behavior) =>
       stays(gap, pinned) and pinned != bar and pair_is(behavior, slips, gap, pinned, bar)
@@ -60,6 +59,7 @@ pub spec fn belongs_under(facet: Facet, slips: [Slip], gap: Gap, bar: Bar) -> Bo
 pub proof fn each_facet_picks_its_bars(slips: [Slip], gap: Gap, facet: Facet, bar: Bar) {
   claim Candidate(slips, gap, bar).fits(facet) == belongs_under(facet, slips, gap, bar)
 
+  if facet == :needs_clear { needs_clear_by_its_slips(slips, gap, bar) }
   if facet is :against(:whole_wall, behavior) {
     a_bar_is_tagged_by_its_slips(slips, gap, bar, behavior)
   }
@@ -81,13 +81,9 @@ pub proof fn a_bar_is_tagged_by_its_slips(slips: [Slip], gap: Gap, bar: Bar, beh
   claim Candidate(slips, gap, bar).behaves(:whole_wall, behavior)
     == belongs_under(:against(:whole_wall, behavior), slips, gap, bar)
 
-  if behavior == :needs_clear {
-    needs_clear_by_its_slips(slips, gap, bar)
-  } else {
-    prove every pinned: Bar {
-      behavior.is_in(reading_in(slips, gap, pinned, bar))
-        == pair_is(behavior, slips, gap, pinned, bar)
-    }
+  prove every pinned: Bar {
+    behavior.is_in(reading_in(slips, gap, pinned, bar))
+      == pair_is(behavior, slips, gap, pinned, bar)
   }
 }
 

@@ -4,7 +4,8 @@ import ./places { Gap }
 import ./slips { Slip }
 import ./wall { Reading, Trouble, bars_in, only_needs_clear, readings }
 
-pub type Behavior = quiet | moves_alike | darkens | needs_clear | cracked | untried
+// How a bar can behave with one color.
+pub type Behavior = quiet | moves_alike | darkens | cracked | untried
 
 pub table filed_under(trouble: Trouble) -> Behavior {
   :cracked => :cracked
@@ -14,11 +15,6 @@ pub table filed_under(trouble: Trouble) -> Behavior {
 
 // What a bar's behavior is judged against.
 pub type Subject = whole_wall | layer(Bar)
-
-// Whether its line has a box for this behavior.
-pub fn Subject.offers(self, behavior: Behavior) -> Bool {
-  self == :whole_wall or behavior != :needs_clear
-}
 
 // A wall of a single color needs no second row of facets that repeats the first.
 pub fn subjects(layers: [Bar]) -> List<Subject> {
@@ -30,12 +26,23 @@ pub fn subjects(layers: [Bar]) -> List<Subject> {
   }
 }
 
+// "Only needs clear" isn't a Behavior, since no one pair shows it. It's about the whole wall.
 pub type Facet =
   | hue(Hue)
   | opacity(Opacity)
   | stiffness(Stiffness)
   | reheating(Reheating)
   | against(Subject, Behavior)
+  | needs_clear
+
+// The line of boxes that it's on, or none if it's a trait's.
+pub fn Facet.subject(self) -> Subject? {
+  match self {
+    :hue(_) | :opacity(_) | :stiffness(_) | :reheating(_) => none
+    :against(subject, _) => subject
+    :needs_clear => Subject.whole_wall
+  }
+}
 
 // A bar as it would be if it were a new layer of the wall.
 pub data Candidate { key bar: Bar, readings: List<Reading>, needs_clear: Bool = false }
@@ -64,7 +71,6 @@ pub fn Behavior.is_in(self, reading: Reading) -> Bool {
     :quiet => reading.is_quiet()
     :moves_alike => reading.moves_alike()
     :darkens => reading.has(:darkens)
-    :needs_clear => false  // No one pair shows this.
     :cracked => reading.has(:cracked)
     :untried => reading.has(:untried)
   }
@@ -72,7 +78,6 @@ pub fn Behavior.is_in(self, reading: Reading) -> Bool {
 
 // Trouble with one layer is trouble with the wall, but praise has to be earned from every layer.
 pub fn Candidate.behaves(self, subject: Subject, behavior: Behavior) -> Bool {
-  if behavior == :needs_clear { return subject == :whole_wall and @needs_clear }
   has_example = @readings.any(reading => subject.covers(reading) and behavior.is_in(reading))
   if behavior is not (:quiet | :moves_alike) { return has_example }
   has_example and @readings.all(reading => not subject.covers(reading) or behavior.is_in(reading))
@@ -95,5 +100,6 @@ pub fn Candidate.fits(self, facet: Facet) -> Bool {
     :stiffness(stiffness) => @bar.stiffness == stiffness
     :reheating(reheating) => @bar.reheating == reheating
     :against(subject, behavior) => @behaves(subject, behavior)
+    :needs_clear => @needs_clear
   }
 }

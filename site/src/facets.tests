@@ -34,7 +34,7 @@ test "clear over Canary changes only which blues darken" {
 fn needs_clear(gap: Gap, bar: Bar, stains: [(Bar, Bar)] = []) -> Bool {
   day = time.Date { year: 2026, month: 6, day: 5 }
   own = stains.map(((first, second)) => Slip { first, second, day, darkened: true })
-  Candidate(studio_slips + own, gap, bar).fits(:against(:whole_wall, :needs_clear))
+  Candidate(studio_slips + own, gap, bar).fits(:needs_clear)
 }
 
 test "clear that darkens with a neighbor is still a cure on the bar's other side" {

@@ -11,11 +11,12 @@ pub view BehaviorIcon(behavior: Behavior) {
     :quiet => <Icon name={icons.check}/>
     :moves_alike => <Icon name={icons.equal_approximately}/>
     :darkens => <Icon name={icons.contrast}/>
-    :needs_clear => <Icon name={icons.shield_plus}/>
     :cracked => <Icon name={icons.zap}/>
     :untried => <Icon name={icons.circle_dashed}/>
   }
 }
+
+pub view NeedsClearIcon() { <Icon name={icons.shield_plus}/> }
 
 // A box on a form that has already been filled in.
 pub view Tick(is_ticked: Bool) {

@@ -5,14 +5,15 @@ import ./facets { Behavior, Candidate, Facet, subjects }
 import ./places { Gap, Place }
 import ./slips { Slip }
 import ./tick_promises {
-  a_tick_changes_only_its_question, is_asked_for, question_of, the_same_ticks_list_the_same_bars,
+  a_tick_changes_only_its_question, is_asked_for, is_trait, question_of,
+  the_same_ticks_list_the_same_bars,
 }
 import ./ticks { Asked, Ticks }
 import ./wall { bars_in }
 
 spec fn is_offered(facet: Facet, layers: [Bar]) -> Bool {
   match facet {
-    :against(:whole_wall, _) => not layers.is_empty()
+    :against(:whole_wall, _) | :needs_clear => not layers.is_empty()
     :against(:layer(pinned), _) => layers.has(pinned) and any other in layers { other != pinned }
     else => true
   }
@@ -26,7 +27,7 @@ spec fn is_ticked_for_lone_color(ticks: Ticks, layers: [Bar], behavior: Behavior
 // Fitted to the layers that would stay, a tick stays just if its box is still on the page. A lone
 // color shares its line with the whole wall, and where they disagree, the color's tick wins.
 pub proof fn no_tick_is_out_of_sight(layers: [Bar], ticks: Ticks, facet: Facet) {
-  claim if facet is :against(subject, _) {
+  claim if facet.subject() is some(subject) {
     subjects(layers).has(subject) == is_offered(facet, layers)
   }
 
@@ -62,7 +63,6 @@ pub proof fn a_colors_tick_lasts_as_long_as_it_does(
   bar: Bar,
 ) {
   require stays(gap, pinned) and ticks.facets.has(:against(:layer(pinned), behavior))
-  require behavior != :needs_clear  // No color's line has that box.
   require is_asked_for(ticks.fitted_to(gap.staying()), slips, gap, bar)
   claim pair_is(behavior, slips, gap, pinned, bar)
 
@@ -96,7 +96,7 @@ pub proof fn a_trait_forgets_nothing(
   is_ticked: Bool,
 ) {
   require here.is_in(layers) and there.is_in(layers)
-  require facet is not :against(_, _)
+  require is_trait(facet)
 
   spec asked = earlier.at(layers, here)
   claim asked.at(layers, there).ticking(facet, is_ticked).at(layers, here)
@@ -124,7 +124,7 @@ pub proof fn a_new_wall_forgets_what_was_set_aside(
 
 // Each place also starts from the ticks that were showing once she ticks or unticks a behavior.
 pub proof fn a_behavior_forgets_what_was_set_aside(asked: Asked, there: Place, facet: Facet) {
-  require there.is_in(asked.layers) and facet is :against(_, _)
+  require there.is_in(asked.layers) and not is_trait(facet)
   claim asked.ticking(facet, true).at(asked.layers, there).showing()
     == fitted_at(asked.showing().choosing(facet), asked.layers, there)
   claim asked.ticking(facet, false).at(asked.layers, there).showing()
@@ -137,8 +137,7 @@ pub proof fn a_tick_acts_on_what_shows(asked: Asked, facet: Facet, is_ticked: Bo
   require is_offered(facet, asked.staying)
 
   spec after = asked.ticking(facet, is_ticked)
-  spec is_replaced =
-    is_ticked and facet is :against(_, _) and question_of(other) == question_of(facet)
+  spec is_replaced = is_ticked and not is_trait(facet) and question_of(other) == question_of(facet)
   claim after.showing().facets.has(other)
     == if other == facet {
       is_ticked
@@ -147,7 +146,7 @@ pub proof fn a_tick_acts_on_what_shows(asked: Asked, facet: Facet, is_ticked: Bo
     }
 
   no_tick_is_out_of_sight(asked.staying, after.remembered, other)
-  if facet is :against(_, _) {
+  if not is_trait(facet) {
     a_tick_changes_only_its_question(asked.showing(), facet, other)
     prove every ticked in after.remembered.facets { is_offered(ticked, asked.staying) } by {
       no_tick_is_out_of_sight(asked.staying, asked.remembered, ticked)

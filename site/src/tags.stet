@@ -29,7 +29,7 @@ fn wording(candidate: Candidate, behavior: Behavior) -> Text {
     :cracked => "Cracked with {names}"
     :darkens => "Darkens on {names}"
     :untried => "Never tried with {names}"
-    :quiet | :moves_alike | :needs_clear => label_for(behavior)
+    :quiet | :moves_alike => label_for(behavior)
   }
 }
 

@@ -16,13 +16,18 @@ pub spec fn question_of(facet: Facet) -> Question {
     :reheating(_) => :reheating
     :against(subject, :moves_alike) => :movement(subject)
     :against(subject, _) => :trouble(subject)
+    :needs_clear => :trouble(:whole_wall)
   }
+}
+
+pub spec fn is_trait(facet: Facet) -> Bool {
+  question_of(facet) is :hue | :opacity | :stiffness | :reheating
 }
 
 // Ticking a behavior unticks just the other answers to its question. Ticking a trait's box unticks
 // nothing, and unticking any box leaves the rest.
 pub proof fn a_tick_changes_only_its_question(ticks: Ticks, facet: Facet, other: Facet) {
-  spec is_replaced = facet is :against(_, _) and question_of(other) == question_of(facet)
+  spec is_replaced = not is_trait(facet) and question_of(other) == question_of(facet)
   claim ticks.choosing(facet).facets.has(other)
     == (other == facet or (ticks.facets.has(other) and not is_replaced))
   claim ticks.without(facet).facets.has(other) == (ticks.facets.has(other) and other != facet)
@@ -37,7 +42,7 @@ pub spec fn is_asked_for(ticks: Ticks, slips: [Slip], gap: Gap, bar: Bar) -> Boo
       :opacity(_) => ticks.facets.has(:opacity(bar.opacity))
       :stiffness(_) => ticks.facets.has(:stiffness(bar.stiffness))
       :reheating(_) => ticks.facets.has(:reheating(bar.reheating))
-      :against(_, _) => belongs_under(facet, slips, gap, bar)
+      :against(_, _) | :needs_clear => belongs_under(facet, slips, gap, bar)
     }
   }
 }
@@ -58,7 +63,7 @@ pub proof fn the_list_is_right(slips: [Slip], gap: Gap, named: [Candidate], tick
 
 // The harm to avoid is losing a blue by also asking for teal.
 pub proof fn another_answer_loses_no_bar(named: [Candidate], ticks: Ticks, facet: Facet) {
-  require facet is not :against(_, _)
+  require is_trait(facet)
   require any ticked in ticks.facets { question_of(ticked) == question_of(facet) }
   claim every candidate in ticks.matching(named) {
     ticks.choosing(facet).matching(named).has(candidate)
@@ -74,7 +79,7 @@ pub proof fn no_trait_excuses_a_behavior(
   facet: Facet,
   bar: Bar,
 ) {
-  require facet is :against(_, _) and ticks.facets.has(facet)
+  require not is_trait(facet) and ticks.facets.has(facet)
   require ticks.matching(named).has(Candidate(slips, gap, bar))
   claim belongs_under(facet, slips, gap, bar)
 
@@ -88,7 +93,7 @@ pub proof fn the_order_of_ticks_makes_no_difference(
   facet: Facet,
   other: Facet,
 ) {
-  require facet is not :against(_, _)
+  require is_trait(facet)
 
   spec one_way = ticks.choosing(facet).choosing(other)
   spec other_way = ticks.choosing(other).choosing(facet)

@@ -27,7 +27,7 @@ pub fn Ticks.fitted_to(self, layers: [Bar]) -> Ticks {
   ticks = if bars_in(layers) is [lone] { @extended_to_wall(lone) } else { self }
   offered = subjects(layers)
   Ticks {
-    facets: ticks.facets.filter(facet => if facet is :against(subject, _) {
+    facets: ticks.facets.filter(facet => if facet.subject() is some(subject) {
       offered.has(subject)
     } else {
       true
@@ -79,17 +79,16 @@ fn share_a_trait(one: Facet, other: Facet) -> Bool {
     :opacity(_) => other is :opacity(_)
     :stiffness(_) => other is :stiffness(_)
     :reheating(_) => other is :reheating(_)
-    :against(_, _) => false
+    :against(_, _) | :needs_clear => false
   }
 }
 
 // Rivals answer the same question about behavior, so ticking one unticks the other. How a bar moves
 // is a question apart from what trouble it gives.
 fn are_rivals(one: Facet, other: Facet) -> Bool {
-  one is :against(subject, behavior)
-    and other is :against(other_subject, other_behavior)
-    and subject == other_subject
-    and (behavior == :moves_alike) == (other_behavior == :moves_alike)
+  one.subject() is some(subject)
+    and other.subject() == subject
+    and (one is :against(_, :moves_alike)) == (other is :against(_, :moves_alike))
 }
 
 // Her ticks as she looks from place to place in one wall. Choosing a place only sets ticks aside,
@@ -112,7 +111,7 @@ pub fn Asked.at(self, layers: [Bar], place: Place) -> Asked {
 
 // Ticking or unticking a behavior forgets the ticks that were set aside, and a trait doesn't.
 pub fn Asked.ticking(self, facet: Facet, is_ticked: Bool) -> Asked {
-  before = if facet is :against(_, _) { @showing() } else { @remembered }
+  before = if facet.subject() is none { @remembered } else { @showing() }
   Asked {
     ..self,
     remembered: if is_ticked { before.choosing(facet) } else { before.without(facet) },
