@@ -62,7 +62,7 @@ h2 { margin: 0; font: italic 400 clamp(1.6rem, 5vw, 2.7rem)/1.15 var(--font-head
 .is-chosen { color: var(--pen); font-weight: 600 }
 .outlook { justify-content: space-between; column-gap: 0.5rem }
 .pins { display: flex; flex-wrap: wrap; gap: 0.4rem }
-.pins :disabled { border: 1px dashed var(--rule); background: none; color: var(--pencil); opacity: 1 }
+.pins :global(:disabled) { border: 1px dashed var(--rule); background: none; color: var(--pencil); opacity: 1 }
 .outlook :global(ul.tags) { margin: 0 }
 
 @media (max-width: 36rem) {

@@ -3,11 +3,11 @@ import icons { Icon }
 import widgets/dialog
 import ./bars { Bar, Hue, Opacity, Reheating, Stiffness }
 import ./facets { Candidate }
-import ./marks { NeedsClearIcon, Tick }
+import ./marks { Tick }
 import ./opened
 import ./pairings { Pairings }
 import ./piece
-import ./pin_words { pin_text }
+import ./pin_buttons { PinButtons }
 import ./logbook
 import ./swatch { Swatch }
 import ./tags { Tags }
@@ -70,40 +70,13 @@ view AsLayer(bar: Bar) {
           <span class="handwriting">"Nothing to fight with yet."</span>
         }
         <Tags candidate={@candidate}/>
-        <PinButtons candidate={@candidate}/>
+        <div class="pins">
+          <PinButtons candidate={@candidate} surface={:form} on.pin={opened.close()}/>
+        </div>
       </div>
     } else {
       <span class="typed">"In the wall"</span>
       <div class="answers handwriting">"This is the outermost layer."</div>
-    }
-  </div>
-}
-
-view PinButtons(candidate: Candidate) {
-  bar = candidate.bar
-
-  <div class="pins">
-    <button
-      class="primary small"
-      disabled={not piece.can_pin(bar)}
-      on.click={
-        piece.pin(bar)
-        opened.close()
-      }
-    >
-      <Icon name={icons.pin}/>
-      if piece.place == :outside { "Pin to the wall" } else { {pin_text(piece.gap, bar)} }
-    </button>
-    if candidate.needs_clear {
-      <button
-        class="small"
-        on.click={
-          piece.pin_with_clear(bar)
-          opened.close()
-        }
-      >
-        <NeedsClearIcon/>"Pin with clear"
-      </button>
     }
   </div>
 }

@@ -38,7 +38,7 @@ h3 { margin: -0.8rem 0 0; font: 600 1.1rem/1.25 var(--font-heading) }
 .is-pinned { outline: 2px solid var(--ink); outline-offset: -1px }
 .pins { position: relative; display: grid; gap: 0.3rem; margin-top: auto }
 
-.pins button {
+.pins :global(button) {
   gap: 0.25rem;
   height: auto;
   padding: 0.2rem;
@@ -51,9 +51,9 @@ h3 { margin: -0.8rem 0 0; font: 600 1.1rem/1.25 var(--font-heading) }
 }
 
 /* A disabled button gives a reason, which has to be legible. */
-.pins button:disabled { border-style: dashed; color: var(--pencil); opacity: 1 }
-.pins button:disabled :global(svg) { display: none }
-.pins button:hover:enabled { background: var(--ink); color: var(--paper) }
+.pins :global(button:disabled) { border-style: dashed; color: var(--pencil); opacity: 1 }
+.pins :global(button:disabled svg) { display: none }
+.pins :global(button:hover:enabled) { background: var(--ink); color: var(--paper) }
 .in-wall { margin: 0 0 0.55rem; color: var(--ink) }
 
 /* Where there's room, the facets stay in sight too, since she may be far down the shelf when a pin
@@ -65,4 +65,4 @@ h3 { margin: -0.8rem 0 0; font: 600 1.1rem/1.25 var(--font-heading) }
 }
 
 /* This keeps a focused button clear of the facets that stick to the top. */
-.bar-card button { scroll-margin-block: calc(42dvh + 2.5rem) 4rem }
+.bar-card :global(button) { scroll-margin-block: calc(42dvh + 2.5rem) 4rem }

@@ -1,15 +1,13 @@
 // The cards of the bars.
-import icons { Icon }
 import ./bars { Bar }
 import ./browsing
 import ./behavior_facets { BehaviorFacets }
 import ./facets { Candidate }
 import ./hunt { PlaceReminder }
-import ./marks { NeedsClearIcon }
 import ./tags { Tags }
 import ./opened
 import ./piece
-import ./pin_words { pin_label, pin_text }
+import ./pin_buttons { PinButtons }
 import ./swatch { Swatch, SwatchKey }
 
 pub view Catalog() {
@@ -60,35 +58,11 @@ view Card(candidate: Candidate) {
     </p>
     if piece.layers.has(bar) { <p class="typed in-wall">"In the wall"</p> }
     <Tags candidate={candidate}/>
-    <PinButtons candidate={candidate}/>
+    // A pin may send the place back to the outside. The key then gives the card new buttons, so
+    // that the second half of a double click doesn't pin there too. The tabindex keeps the focus on
+    // the card.
+    <div class="pins" tabindex="-1">
+      <PinButtons key={piece.gap.is_outside()} candidate={candidate} surface={:card}/>
+    </div>
   </li>
-}
-
-// A pin may send the place back to the outside. The key then gives the card new buttons, so that
-// the second half of a double click doesn't pin there too. The tabindex keeps the focus on the
-// card.
-view PinButtons(candidate: Candidate) {
-  bar = candidate.bar
-
-  <div class="pins" tabindex="-1">
-    <button
-      key={piece.gap.is_outside()}
-      class="small pin"
-      aria-label={pin_label(piece.gap, bar)}
-      disabled={not piece.can_pin(bar)}
-      on.click={piece.pin(bar)}
-    >
-      <Icon name={icons.pin}/>{pin_text(piece.gap, bar)}
-    </button>
-    if candidate.needs_clear {
-      <button
-        key={piece.gap.is_outside()}
-        class="small with-clear"
-        aria-label="{bar.title}: Pin with clear"
-        on.click={piece.pin_with_clear(bar)}
-      >
-        <NeedsClearIcon/>"Pin with clear"
-      </button>
-    }
-  </div>
 }

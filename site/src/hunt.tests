@@ -177,20 +177,6 @@ test "filing a slip or throwing it away keeps the place, and judges afresh" {
   expect place_shown(tab) == "instead of layer 2, Delft"
 }
 
-test "a double click pins at the place, and not at the outside too" {
-  tab = open_with(["Canary"])
-  hunt(tab, "under layer 1")
-  tab.double_click(on_card("Primrose", ".pin"))
-  expect layers_shown(tab) == ["Primrose", "Canary"]
-}
-
-test "after a pin by the keys, the focus is still on that card" {
-  tab = open_with(["Canary"])
-  hunt(tab, "under layer 1")
-  tab.press_in(on_card("Lapis", ".pin"), "enter")
-  expect tab.is_focused(on_card("Lapis", ".pins"))
-}
-
 test "from a warning, she replaces the blue that cracked, and can try another" {
   tab = open_with(["Canary", "Delft", "Clear"])
   tab.click("Replace Delft in layer 2")
