@@ -6,9 +6,10 @@ import ./bars { Bar }
 import ./catalog { Catalog }
 import ./dock { Dock }
 import ./facet_boxes { TraitFacets }
+import ./slip_for_warning { SlipForWarning }
 import ./storage_alerts { StorageAlerts }
 import ./swatch { SwatchGradients }
-import ./wall_panel { SlipForWarning, WallPanel }
+import ./wall_panel { WallPanel }
 
 const three_columns = "(min-width: 66rem)"
 

@@ -5,7 +5,8 @@ import ./browsing
 import ./facet_boxes { TraitFacets }
 import ./marks { Dot }
 import ./piece
-import ./wall_panel { WallPanel, WarningCount }
+import ./wall_panel { WallPanel }
+import ./warning_notes { WarningCount }
 
 type Drawer = traits | wall
 

@@ -1,0 +1,1 @@
+.remark { margin: 0 }
