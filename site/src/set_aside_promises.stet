@@ -50,6 +50,14 @@ pub proof fn no_tick_is_out_of_sight(layers: [Bar], ticks: Ticks, facet: Facet) 
   prove if colors.size > 1 {
     colors[0] != colors[1] and layers.has(colors[0]) and layers.has(colors[1])
   }
+
+  prove every behavior: Behavior {
+    is_ticked_for_lone_color(ticks, layers, behavior)
+      == (colors.size == 1 and ticks.facets.has(:against(:layer(colors[0]), behavior)))
+  }
+
+  prove is_offered(facet, layers)
+    == (if facet.subject() is some(subject) { subjects(layers).has(subject) } else { true })
 }
 
 // The harm to avoid is a list that widens unasked. While a color would stay, the list keeps to
