@@ -81,9 +81,22 @@ pub proof fn a_bar_is_tagged_by_its_slips(slips: [Slip], gap: Gap, bar: Bar, beh
   claim Candidate(slips, gap, bar).behaves(:whole_wall, behavior)
     == belongs_under(:against(:whole_wall, behavior), slips, gap, bar)
 
+  spec found = Candidate(slips, gap, bar).readings
   prove every pinned: Bar {
     behavior.is_in(reading_in(slips, gap, pinned, bar))
       == pair_is(behavior, slips, gap, pinned, bar)
+  }
+
+  if not is_barred(gap, bar) {
+    prove every pinned in gap.inner + gap.outer {
+      pinned == bar or found.has(reading_in(slips, gap, pinned, bar))
+    }
+
+    prove every it in found {
+      stays(gap, it.partner)
+        and it.partner != bar
+        and behavior.is_in(it) == pair_is(behavior, slips, gap, it.partner, bar)
+    }
   }
 }
 
